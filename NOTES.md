@@ -1,0 +1,19 @@
+# Notes
+
+## Open questions
+- **Does a number below 1 begin with its 0?** Here it doesn't: 1/7 is .142857…, so its poem opens
+  with a one-letter word. Zeros after the point do count, so 1/70 opens with a ten-letter word.
+- **What happens when the digits run out?** Here 1/4 is .25000…, so the poem may stop after two
+  words or go on in ten-letter words.
+- **Is "well-worn" one word?** Here it's one word of eight letters.
+- **Is a missing last word a slip?** Here it isn't, since a poem may stop at any digit. The same goes
+  for any gap that leaves the rest in step, as in 1/3, where every word has three letters.
+
+## Rules that must always hold
+1. The digits are my number's own: exact, and cut off, never rounded.
+2. Making my poem longer never changes what its earlier words need.
+3. A poem passes only if every word has its digit's length, with ten letters for 0.
+4. If I mend the slips that I'm shown, my poem is in step.
+5. One missing word is one slip, and I'm never shown more slips than it takes to mend the poem.
+6. Every suggested word is from my list and has exactly the letters needed, ignoring punctuation.
+7. The blank pattern asks for the same lengths as the check does.
