@@ -1,0 +1,54 @@
+// Works out a number's decimal digits one at a time, in whole numbers only. No digit depends on how
+// many were asked for.
+import big { Nat }
+import ./number { Number }
+
+pub type Digit = Int where 0 <= it <= 9
+
+pub data Expansion {
+  before_point: Size,  // This is 0 for a number below 1, and may be more than `digits` holds.
+  digits: List<Digit>,
+}
+
+pub fn expand(number: Number, count: Size) -> Expansion {
+  ten = Nat.from_u64(10)
+
+  // Move the point left until the number is below 1, so that every digit is found in the same way.
+  var divisor = number.denominator, before_point = 0
+  while number.numerator.compare(divisor) >= 0 {
+    divisor = divisor.mul(ten)
+    before_point += 1
+  }
+
+  Expansion { before_point, digits: fraction_digits(number.numerator, divisor, count) }
+}
+
+// Long division.
+fn fraction_digits(numerator: Nat, divisor: Nat, count: Size) -> List<Digit> {
+  ten = Nat.from_u64(10)
+  var digits = List<Digit>(), remainder = numerator
+  for _ in 0..count {
+    remainder = remainder.mul(ten)
+    var digit = 0
+    while remainder.checked_sub(divisor) is some(rest) {
+      remainder = rest
+      digit += 1
+    }
+
+    digits.push(digit)
+  }
+
+  digits
+}
+
+// If the digits stop short of the point, "…" says so, since 44 would misstate 4461.
+pub fn Expansion.text(self) -> Text {
+  var text = ""
+  for at, digit in @digits {
+    if at == @before_point { text.push('.') }
+    text.add_int(digit)
+  }
+
+  if @digits.size < @before_point { text.add("…") }
+  text
+}

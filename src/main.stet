@@ -1,0 +1,54 @@
+// The command line. Only this module reads or prints anything.
+import cli
+import io
+import system
+import ./digits
+import ./number { Number }
+
+// Helps to write poems whose word lengths spell a number's digits, with ten letters for 0.
+// A NUMBER is written as in 1990 or 22/7.
+type Command =
+  | digits(number: Text, DigitsOptions)  // print the number's digits
+
+type Count = Size where it >= 1, "has to be at least 1"
+
+data DigitsOptions {
+  count: Count = 30,  // how many digits
+}
+
+Command is cli.Cli
+DigitsOptions is cli.Cli { count as "-n --count" }
+
+// Why a command couldn't do its job, in words for the user.
+type Failure { message: Text }
+
+const exit_failure: u8 = 2
+
+fn read_number(text: Str) -> Number {
+  number.parse(text) catch problem {
+    fail Failure { message: "can't use \"{text}\" as the number: {problem.message}" }
+  }
+}
+
+fn print(text: Str) {
+  io.with_stdout(add => add(text)) catch e {
+    fail Failure { message: "the output is incomplete: {e}" }
+  }
+}
+
+fn run(command: Command) -> u8 {
+  match command {
+    :digits(text, options) => {
+      expansion = digits.expand(read_number(text), options.count)
+      print("{expansion.text()}\n")
+      0
+    }
+  }
+}
+
+fn main() -> u8 {
+  command = cli.read<Command>("poem") catch e { return cli.report(e) }
+  run(command) catch failure {
+    io.report(exit_failure, "poem: {system.unquoted_line(failure.message)}")
+  }
+}

@@ -1,0 +1,23 @@
+// These tests run the real main on a simulated machine.
+import server/scenarios { CommandResult, run_command }
+
+fn with_tool(scene: fn()) { scenarios.run(main, autostart: false, scene) }
+
+fn refusal(message: Str) -> CommandResult {
+  CommandResult { exit_code: 2, stderr: "poem: {message}\n" }
+}
+
+test "digits prints a number's digits" with scenarios {
+  with_tool(() => {
+    expect run_command("digits 22/7 -n 7") == CommandResult { stdout: "3.142857\n" }
+    expect run_command("digits 2/3") == CommandResult { stdout: ".{"6".repeat(30)}\n" }
+  })
+}
+
+test "a bad number or count is refused" with scenarios {
+  with_tool(() => {
+    expect run_command("digits 1/0")
+      == refusal("can't use \"1/0\" as the number: a fraction can't be over zero")
+    expect run_command("digits 1/7 -n 0").exit_code == 2
+  })
+}
