@@ -11,16 +11,22 @@ pub data Expansion {
 }
 
 pub fn expand(number: Number, count: Size) -> Expansion {
-  ten = Nat.from_u64(10)
-
   // Move the point left until the number is below 1, so that every digit is found in the same way.
+  // One place in a root is two places in its square.
+  place = Nat.from_u64(if number.is_root { 100 } else { 10 })
   var divisor = number.denominator, before_point = 0
   while number.numerator.compare(divisor) >= 0 {
-    divisor = divisor.mul(ten)
+    divisor = divisor.mul(place)
     before_point += 1
   }
 
-  Expansion { before_point, digits: fraction_digits(number.numerator, divisor, count) }
+  digits = if number.is_root {
+    root_digits(number.numerator, divisor, count)
+  } else {
+    fraction_digits(number.numerator, divisor, count)
+  }
+
+  Expansion { before_point, digits }
 }
 
 // Long division.
@@ -32,6 +38,30 @@ fn fraction_digits(numerator: Nat, divisor: Nat, count: Size) -> List<Digit> {
     var digit = 0
     while remainder.checked_sub(divisor) is some(rest) {
       remainder = rest
+      digit += 1
+    }
+
+    digits.push(digit)
+  }
+
+  digits
+}
+
+// The schoolbook square root. If the digits so far make the whole number `root`, then adding 1 to
+// it adds 2 × root + 1 to its square. Each digit is how many such steps the remainder can pay for.
+fn root_digits(numerator: Nat, divisor: Nat, count: Size) -> List<Digit> {
+  ten = Nat.from_u64(10)
+  hundred = Nat.from_u64(100)
+  var digits = List<Digit>(), remainder = numerator
+  var doubled = Nat.zero()  // 2 × root × divisor
+  for _ in 0..count {
+    remainder = remainder.mul(hundred)
+    doubled = doubled.mul(ten)
+    var digit = 0
+    loop {
+      step = doubled.add(divisor)
+      remainder = remainder.checked_sub(step) else break
+      doubled = step.add(divisor)
       digit += 1
     }
 

@@ -6,7 +6,7 @@ import ./digits
 import ./number { Number }
 
 // Helps to write poems whose word lengths spell a number's digits, with ten letters for 0.
-// A NUMBER is written as in 1990 or 22/7.
+// A NUMBER is written as in 22/7, sqrt:2 or sqrt:1990-07-14 (the root of 19900714).
 type Command =
   | digits(number: Text, DigitsOptions)  // print the number's digits
 

@@ -10,6 +10,7 @@ fn refusal(message: Str) -> CommandResult {
 test "digits prints a number's digits" with scenarios {
   with_tool(() => {
     expect run_command("digits 22/7 -n 7") == CommandResult { stdout: "3.142857\n" }
+    expect run_command("digits sqrt:2 -n 5") == CommandResult { stdout: "1.4142\n" }
     expect run_command("digits 2/3") == CommandResult { stdout: ".{"6".repeat(30)}\n" }
   })
 }
