@@ -5,12 +5,17 @@ import ./number { Number }
 
 pub type Digit = Int where 0 <= it <= 9
 
+// How many letters a word needs, to stand for this digit.
+pub fn letters_for(digit: Digit) -> Size {
+  if digit == 0 { 10 } else { digit }
+}
+
 pub data Expansion {
   before_point: Size,  // This is 0 for a number below 1, and may be more than `digits` holds.
   digits: List<Digit>,
 }
 
-pub fn expand(number: Number, count: Size) -> Expansion {
+pub fn expand(number: Number, count: Int) -> Expansion {
   // Move the point left until the number is below 1, so that every digit is found in the same way.
   // One place in a root is two places in its square.
   place = Nat.from_u64(if number.is_root { 100 } else { 10 })
@@ -30,7 +35,7 @@ pub fn expand(number: Number, count: Size) -> Expansion {
 }
 
 // Long division.
-fn fraction_digits(numerator: Nat, divisor: Nat, count: Size) -> List<Digit> {
+fn fraction_digits(numerator: Nat, divisor: Nat, count: Int) -> List<Digit> {
   ten = Nat.from_u64(10)
   var digits = List<Digit>(), remainder = numerator
   for _ in 0..count {
@@ -49,7 +54,7 @@ fn fraction_digits(numerator: Nat, divisor: Nat, count: Size) -> List<Digit> {
 
 // The schoolbook square root. If the digits so far make the whole number `root`, then adding 1 to
 // it adds 2 × root + 1 to its square. Each digit is how many such steps the remainder can pay for.
-fn root_digits(numerator: Nat, divisor: Nat, count: Size) -> List<Digit> {
+fn root_digits(numerator: Nat, divisor: Nat, count: Int) -> List<Digit> {
   ten = Nat.from_u64(10)
   hundred = Nat.from_u64(100)
   var digits = List<Digit>(), remainder = numerator

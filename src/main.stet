@@ -4,20 +4,28 @@ import io
 import system
 import ./digits
 import ./number { Number }
+import ./pattern
 
 // Helps to write poems whose word lengths spell a number's digits, with ten letters for 0.
 // A NUMBER is written as in 22/7, sqrt:2 or sqrt:1990-07-14 (the root of 19900714).
 type Command =
-  | digits(number: Text, DigitsOptions)  // print the number's digits
+  | digits(number: Text, DigitsOptions)    // print the number's digits
+  | pattern(number: Text, PatternOptions)  // print a blank for each word
 
-type Count = Size where it >= 1, "has to be at least 1"
+type Count = Int where it >= 1
 
 data DigitsOptions {
   count: Count = 30,  // how many digits
 }
 
+data PatternOptions {
+  count: Count = 30,    // how many words
+  per_line: Count = 6,  // how many words on each line
+}
+
 Command is cli.Cli
 DigitsOptions is cli.Cli { count as "-n --count" }
+PatternOptions is cli.Cli { count as "-n --count" }
 
 // Why a command couldn't do its job, in words for the user.
 type Failure { message: Text }
@@ -41,6 +49,11 @@ fn run(command: Command) -> u8 {
     :digits(text, options) => {
       expansion = digits.expand(read_number(text), options.count)
       print("{expansion.text()}\n")
+      0
+    }
+    :pattern(text, options) => {
+      expansion = digits.expand(read_number(text), options.count)
+      print(pattern.draw(expansion.digits, options.per_line))
       0
     }
   }

@@ -15,6 +15,16 @@ test "digits prints a number's digits" with scenarios {
   })
 }
 
+test "pattern prints a blank for each digit" with scenarios {
+  with_tool(() => {
+    expect run_command("pattern sqrt:1990-07-14 -n 6 --per-line 4") == CommandResult {
+      stdout: "____ ____ ______ _\n4    4    6      1\n\n__________ __\n0          2\n",
+    }
+
+    expect run_command("pattern 1/7 --per-line 0").exit_code == 2
+  })
+}
+
 test "a bad number or count is refused" with scenarios {
   with_tool(() => {
     expect run_command("digits 1/0")
