@@ -17,3 +17,7 @@
 5. One missing word is one slip, and I'm never shown more slips than it takes to mend the poem.
 6. Every suggested word is from my list and has exactly the letters needed, ignoring punctuation.
 7. The blank pattern asks for the same lengths as the check does.
+
+## Other rules
+- A date has to exist, so that a mistyped birthday is caught before a poem is written to it.
+- A letter is any Unicode letter, and an accent adds nothing to a word's length.

@@ -1,0 +1,51 @@
+// What a word is, and how many letters it has. Drafts and word lists are both read here.
+import printf
+import unicode
+
+// `text` is safe to print, and has each accent joined to its letter.
+pub type Word { pub readonly text: Text, pub readonly letters: Size }
+
+pub fn Word.new(typed: Str) -> Word {
+  text = unicode.nfc(printf.replace_control_chars(typed))
+  Word { text, letters: letter_count(text) }
+}
+
+// A word of a draft. `line` and its `place` on that line both count from 1.
+pub data Placed { word: Word, line: Int, place: Int }
+
+pub fn read_draft(text: Str) -> List<Placed> {
+  var draft = List<Placed>()
+  for line_index, line in text.lines() {
+    for word_index, word in split(line) {
+      draft.push(Placed { word, line: line_index + 1, place: word_index + 1 })
+    }
+  }
+
+  draft
+}
+
+// Anything with no letter in it, such as "&" or "1990", isn't a word.
+pub fn split(text: Str) -> List<Word> {
+  spaced = text.replace("--", " ").replace("..", " ")
+  unicode.split_where(spaced, separates_words)
+    .map(piece => Word.new(unicode.trim_where(piece, c => not can_end_word(c))))
+    .filter(word => word.letters > 0)
+}
+
+pub fn letter_count(text: Str) -> Size { text.char_list().count(is_letter) }
+
+// Unicode calls U+02BC a letter, but it's an apostrophe to anyone who reads it.
+fn is_letter(c: Char) -> Bool { unicode.is_letter(c) and not is_apostrophe(c) }
+
+fn is_apostrophe(c: Char) -> Bool { c is '\'' | '’' | '\u{2bc}' }
+
+// Hyphens, apostrophes and single periods are left out, for "well-worn", "o'er" and "a.m.".
+fn separates_words(c: Char) -> Bool {
+  c.is_space() or c is ',' | ';' | ':' | '!' | '?' | '/' | '…' | '–' | '—' | '―'
+}
+
+fn can_end_word(c: Char) -> Bool {
+  is_letter(c)
+    or is_apostrophe(c)
+    or unicode.category(c) is :nonspacing_mark | :spacing_mark | :decimal_number
+}
