@@ -21,3 +21,7 @@
 ## Other rules
 - A date has to exist, so that a mistyped birthday is caught before a poem is written to it.
 - A letter is any Unicode letter, and an accent adds nothing to a word's length.
+- Where two readings have equally few slips, the one that spells more digits is shown. So a last word
+  that fits the following digit is taken to have a word missing before it.
+- A word of more than ten letters never fits. It doesn't stand for two digits.
+- A draft with no words has no slips.

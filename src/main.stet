@@ -2,15 +2,20 @@
 import cli
 import io
 import system
+import ./check
 import ./digits
 import ./number { Number }
 import ./pattern
+import ./report
+import ./words
 
 // Helps to write poems whose word lengths spell a number's digits, with ten letters for 0.
 // A NUMBER is written as in 22/7, sqrt:2 or sqrt:1990-07-14 (the root of 19900714).
 type Command =
   | digits(number: Text, DigitsOptions)    // print the number's digits
   | pattern(number: Text, PatternOptions)  // print a blank for each word
+  // find the slips in a draft, from a file or standard input
+  | check(number: Text, draft: cli.FileOrDash?)
 
 type Count = Int where it >= 1
 
@@ -30,12 +35,22 @@ PatternOptions is cli.Cli { count as "-n --count" }
 // Why a command couldn't do its job, in words for the user.
 type Failure { message: Text }
 
+const exit_slips: u8 = 1
 const exit_failure: u8 = 2
 
 fn read_number(text: Str) -> Number {
   number.parse(text) catch problem {
     fail Failure { message: "can't use \"{text}\" as the number: {problem.message}" }
   }
+}
+
+// Reads standard input if there's no path.
+fn read_text(path: Path?, name: Str) -> Text {
+  bytes = io.reader_or_stdin(path).read_all() catch e {
+    fail Failure { message: "can't read {name}: {e}" }
+  }
+
+  bytes.into_text() else fail Failure { message: "can't read {name}: it isn't UTF-8 text" }
 }
 
 fn print(text: Str) {
@@ -55,6 +70,13 @@ fn run(command: Command) -> u8 {
       expansion = digits.expand(read_number(text), options.count)
       print(pattern.draw(expansion.digits, options.per_line))
       0
+    }
+    :check(text, file) => {
+      target = read_number(text)
+      draft = words.read_draft(read_text(file?.path(), "the draft"))
+      checked = check.check(draft, target)
+      print(report.write(draft, checked))
+      if checked.alignment.slips.is_empty() { 0 } else { exit_slips }
     }
   }
 }

@@ -1,7 +1,9 @@
 // These tests run the real main on a simulated machine.
 import server/scenarios { CommandResult, run_command }
 
-fn with_tool(scene: fn()) { scenarios.run(main, autostart: false, scene) }
+fn with_tool(scene: fn()) {
+  scenarios.run(main, autostart: false, files: [("draft", "I knew a bird\n")], scene)
+}
 
 fn refusal(message: Str) -> CommandResult {
   CommandResult { exit_code: 2, stderr: "poem: {message}\n" }
@@ -30,5 +32,41 @@ test "a bad number or count is refused" with scenarios {
     expect run_command("digits 1/0")
       == refusal("can't use \"1/0\" as the number: a fraction can't be over zero")
     expect run_command("digits 1/7 -n 0").exit_code == 2
+  })
+}
+
+test "check reads a file or standard input, and exits with 1 for a slip" with scenarios {
+  with_tool(() => {
+    in_step = CommandResult {
+      stdout: "In step. The poem spells 1.414\nNext word lengths: 2 1 3 5 6\n",
+    }
+
+    expect run_command("check sqrt:2 draft") == in_step
+    expect run_command("check sqrt:2", input: "I knew a bird") == in_step
+    expect run_command("check sqrt:2 -", input: "I knew a bird") == in_step
+
+    slipped = run_command("check sqrt:2", input: "I knew a sparrow")
+    expect slipped.exit_code == 1
+    expect slipped.stdout.starts_with("line 1, word 4: \"sparrow\" has 7 letters, but needs 4\n")
+  })
+}
+
+test "a draft that can't be read is refused" with scenarios {
+  with_tool(() => {
+    expect run_command("check 1/7 lost")
+      == refusal("can't read the draft: \"lost\": no such file or folder")
+    expect run_command("check 1/7", input: [0xe9])
+      == refusal("can't read the draft: it isn't UTF-8 text")
+  })
+}
+
+test "the pattern, filled in with letters, passes the check" (top: u16, bottom: u8, is_root: Bool)
+    with scenarios {
+  text = "{if is_root { "sqrt:" } else { "" }}{top}/{Int(bottom) + 1}"
+  with_tool(() => {
+    poem = run_command("pattern {text}").stdout.replace("_", "a")
+    spelled = run_command("digits {text}").stdout
+    expect run_command("check {text}", input: poem).stdout
+      .starts_with("In step. The poem spells {spelled}")
   })
 }

@@ -1,0 +1,20 @@
+// Checks a draft against a number.
+import ./align { Alignment }
+import ./digits { Expansion, letters_for }
+import ./number { Number }
+import ./words { Placed }
+
+// How many digits past the draft's end are worked out, to tell the poet what comes next.
+pub const lookahead = 5
+
+pub data Checked { expansion: Expansion, alignment: Alignment }
+
+pub fn check(draft: [Placed], number: Number) -> Checked {
+  expansion = digits.expand(number, align.digits_needed(draft.size) + lookahead)
+  lengths = draft.map(placed => placed.word.letters)
+  wanted = expansion.digits.map(digit => letters_for(digit))
+  Checked { expansion, alignment: align.align(lengths, wanted) }
+}
+
+// The length of the word that stands for the digit at this position.
+pub fn Checked.letters_at(self, digit: Size) -> Size { letters_for(@expansion.digits[digit]) }

@@ -1,0 +1,44 @@
+// Puts the result of a check into words for the poet.
+import ./align { Slip }
+import ./check { Checked, lookahead }
+import ./digits { Expansion }
+import ./words { Placed }
+
+pub fn write(draft: [Placed], checked: Checked) -> Text {
+  var report = ""
+  for slip in checked.alignment.slips { report.add("{describe(slip, draft, checked)}\n") }
+
+  report + "{verdict(checked)}\n{coming_next(checked)}\n"
+}
+
+fn describe(slip: Slip, draft: [Placed], checked: Checked) -> Text {
+  placed = draft[slip.word]
+  word = placed.word
+  needed = checked.letters_at(slip.digit)
+  problem = match slip.kind {
+    :wrong_length => "\"{word.text}\" has {letters(word.letters)}, but needs {needed}"
+    :missing => "a word of {letters(needed)} is missing before \"{word.text}\""
+    :extra => "\"{word.text}\" is an extra word"
+  }
+
+  "line {placed.line}, word {placed.place}: {problem}"
+}
+
+fn letters(count: Int) -> Text { count.with_noun("letter", "letters") }
+
+fn verdict(checked: Checked) -> Text {
+  slip_count = checked.alignment.slips.size
+  count = checked.alignment.digits_spelled
+  if count == 0 { return "The draft has no words yet." }
+
+  spelled = Expansion { ..checked.expansion, digits: checked.expansion.digits[..count] }.text()
+  if slip_count == 0 { return "In step. The poem spells {spelled}" }
+
+  "{slip_count.with_noun("slip", "slips")}. Once mended, the poem spells {spelled}"
+}
+
+fn coming_next(checked: Checked) -> Text {
+  start = checked.alignment.digits_spelled
+  lengths = List.filled_by(lookahead, ahead => "{checked.letters_at(start + ahead)}")
+  "Next word lengths: {lengths.join(" ")}"
+}
