@@ -25,3 +25,4 @@
   that fits the following digit is taken to have a word missing before it.
 - A word of more than ten letters never fits. It doesn't stand for two digits.
 - A draft with no words has no slips.
+- A word that's listed twice, even in another case, is suggested once, as it was first written.

@@ -7,6 +7,7 @@ import ./digits
 import ./number { Number }
 import ./pattern
 import ./report
+import ./word_list { WordList }
 import ./words
 
 // Helps to write poems whose word lengths spell a number's digits, with ten letters for 0.
@@ -15,7 +16,7 @@ type Command =
   | digits(number: Text, DigitsOptions)    // print the number's digits
   | pattern(number: Text, PatternOptions)  // print a blank for each word
   // find the slips in a draft, from a file or standard input
-  | check(number: Text, draft: cli.FileOrDash?)
+  | check(number: Text, draft: cli.FileOrDash?, CheckOptions)
 
 type Count = Int where it >= 1
 
@@ -28,7 +29,13 @@ data PatternOptions {
   per_line: Count = 6,  // how many words on each line
 }
 
+data CheckOptions {
+  words: cli.File?,        // the word list to suggest from
+  suggestions: Count = 5,  // the most words to suggest for a slip
+}
+
 Command is cli.Cli
+CheckOptions is cli.Cli { words as "-w --words FILE" }
 DigitsOptions is cli.Cli { count as "-n --count" }
 PatternOptions is cli.Cli { count as "-n --count" }
 
@@ -59,6 +66,19 @@ fn print(text: Str) {
   }
 }
 
+fn run_check(target: Number, file: Path?, options: CheckOptions) -> u8 {
+  var suggesting: report.Suggesting? = none
+  if options.words is some(list_file) {
+    list = WordList.new(words.split(read_text(list_file.path(), "the word list")))
+    suggesting = report.Suggesting { list, limit: options.suggestions }
+  }
+
+  draft = words.read_draft(read_text(file, "the draft"))
+  checked = check.check(draft, target)
+  print(report.write(draft, checked, suggesting))
+  if checked.alignment.slips.is_empty() { 0 } else { exit_slips }
+}
+
 fn run(command: Command) -> u8 {
   match command {
     :digits(text, options) => {
@@ -71,13 +91,7 @@ fn run(command: Command) -> u8 {
       print(pattern.draw(expansion.digits, options.per_line))
       0
     }
-    :check(text, file) => {
-      target = read_number(text)
-      draft = words.read_draft(read_text(file?.path(), "the draft"))
-      checked = check.check(draft, target)
-      print(report.write(draft, checked))
-      if checked.alignment.slips.is_empty() { 0 } else { exit_slips }
-    }
+    :check(text, file, options) => run_check(read_number(text), file?.path(), options)
   }
 }
 

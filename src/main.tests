@@ -2,7 +2,12 @@
 import server/scenarios { CommandResult, run_command }
 
 fn with_tool(scene: fn()) {
-  scenarios.run(main, autostart: false, files: [("draft", "I knew a bird\n")], scene)
+  scenarios.run(
+    main,
+    autostart: false,
+    files: [("draft", "I knew a bird\n"), ("words", "moon\nI\nsea\nspar\nwren\n")],
+    scene,
+  )
 }
 
 fn refusal(message: Str) -> CommandResult {
@@ -68,5 +73,27 @@ test "the pattern, filled in with letters, passes the check" (top: u16, bottom: 
     spelled = run_command("digits {text}").stdout
     expect run_command("check {text}", input: poem).stdout
       .starts_with("In step. The poem spells {spelled}")
+  })
+}
+
+test "check suggests words for a missing or wrong word, and none for an extra one" with scenarios {
+  with_tool(() => {
+    draft = "knew a sparrow\nin a tin of gold's hollow\nof tin crate"
+    expected = """
+      line 1, word 1: a word of 1 letter is missing before "knew"
+        try: I
+      line 1, word 3: "sparrow" has 7 letters, but needs 4
+        try: spar, moon
+      line 2, word 4: "of" is an extra word
+      line 3, word 3: "crate" has 5 letters, but needs 7
+        the word list has none of that length
+      4 slips. Once mended, the poem spells 1.41421356237
+      Next word lengths: 3 10 9 5 10
+
+      """
+    expect run_command("check sqrt:2 -w words --suggestions 2", input: draft)
+      == CommandResult { exit_code: 1, stdout: expected }
+    expect run_command("check sqrt:2 draft -w lost")
+      == refusal("can't read the word list: \"lost\": no such file or folder")
   })
 }

@@ -2,11 +2,20 @@
 import ./align { Slip }
 import ./check { Checked, lookahead }
 import ./digits { Expansion }
-import ./words { Placed }
+import ./word_list { WordList }
+import ./words { Placed, Word }
 
-pub fn write(draft: [Placed], checked: Checked) -> Text {
+// Where suggestions come from, and the most to show for one slip.
+pub data Suggesting { list: WordList, limit: Int } where limit >= 1
+
+pub fn write(draft: [Placed], checked: Checked, suggesting: Suggesting?) -> Text {
   var report = ""
-  for slip in checked.alignment.slips { report.add("{describe(slip, draft, checked)}\n") }
+  for slip in checked.alignment.slips {
+    report.add("{describe(slip, draft, checked)}\n")
+    if suggesting is some(source) and suggestions(slip, draft, checked, source) is some(found) {
+      report.add("  {offer(found)}\n")
+    }
+  }
 
   report + "{verdict(checked)}\n{coming_next(checked)}\n"
 }
@@ -22,6 +31,22 @@ fn describe(slip: Slip, draft: [Placed], checked: Checked) -> Text {
   }
 
   "line {placed.line}, word {placed.place}: {problem}"
+}
+
+// Returns none for an extra word, which only has to be taken out.
+fn suggestions(slip: Slip, draft: [Placed], checked: Checked, source: Suggesting) -> List<Word>? {
+  needed = checked.letters_at(slip.digit)
+  match slip.kind {
+    :wrong_length => source.list.suggest(needed, draft[slip.word].word, source.limit)
+    :missing => source.list.suggest(needed, none, source.limit)
+    :extra => none
+  }
+}
+
+fn offer(found: [Word]) -> Text {
+  if found.is_empty() { return "the word list has none of that length" }
+
+  "try: {found.map(word => word.text).join(", ")}"
 }
 
 fn letters(count: Int) -> Text { count.with_noun("letter", "letters") }

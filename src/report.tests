@@ -3,7 +3,7 @@ import ./words
 
 fn reported(number_text: Str, text: Str) -> Text {
   draft = words.read_draft(text)
-  write(draft, check.check(draft, number.parse(number_text)))
+  write(draft, check.check(draft, number.parse(number_text)), none)
 }
 
 const pi = "3141592653589793/1000000000000000"

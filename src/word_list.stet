@@ -1,0 +1,52 @@
+// The poet's word list, and the replacements that are offered from it.
+import unicode
+import ./words { Word }
+
+pub type WordList { entries: List<Entry> }
+
+// `spelling` is the word without case, for comparing it with others.
+type Entry { word: Word, spelling: List<Char> }
+
+// A word that's listed twice, even in another case, is kept as it was first written.
+pub fn WordList.new(listed: [Word]) -> WordList {
+  var entries = List<Entry>(), seen = Set<Text>()
+  for word in listed {
+    key = unicode.name_key(word.text)
+    if seen.add(key) { entries.push(Entry { word, spelling: key.char_list() }) }
+  }
+
+  WordList { entries }
+}
+
+// Returns up to `limit` words with this many letters. Those that are the smallest edit of
+// `replaced` come first, and otherwise they keep the poet's order.
+pub fn WordList.suggest(self, letters: Size, replaced: Word?, limit: Int) -> List<Word> {
+  require limit >= 1
+
+  original = replaced.map(word => unicode.name_key(word.text).char_list())
+  var ranked = List<(Int, Size)>()
+  for at, entry in @entries {
+    if entry.word.letters != letters { continue }
+    distance = if original is some(spelling) { edit_distance(spelling, entry.spelling) } else { 0 }
+    ranked.push((distance, at))
+  }
+
+  ranked.sort_by_int(((distance, _)) => distance)
+  ranked.first_items(limit).map(((_, at)) => @entries[at].word)
+}
+
+// How many characters have to be added, removed or changed to turn one spelling into the other.
+fn edit_distance(from: [Char], to: [Char]) -> Int {
+  var row = List.filled_by(to.size + 1, at => Int(at))
+  for old_char in from {
+    var diagonal = row[0]
+    row[0] += 1
+    for at, new_char in to {
+      changed = diagonal + if old_char == new_char { 0 } else { 1 }
+      diagonal = row[at + 1]
+      row[at + 1] = min(changed, min(row[at], diagonal) + 1)
+    }
+  }
+
+  row[to.size]
+}

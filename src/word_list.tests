@@ -1,0 +1,46 @@
+fn offered(list: Str, letters: Size, replaced: Str?, limit: Int = 9) -> Text {
+  WordList.new(words.split(list))
+    .suggest(letters, replaced.map(text => Word.new(text)), limit)
+    .map(word => word.text)
+    .join(" ")
+}
+
+expect offered("moon sea salt", 4, none) == "moon salt"
+expect offered("moon sea salt", 4, none, limit: 1) == "moon"
+expect offered("moon sea salt", 5, none) == ""
+expect offered("Moon, moon, MOON", 4, none) == "Moon"
+expect offered("don't o'er well-worn café", 4, none) == "don't café"
+expect offered("moon rain stir Star", 4, "STARS") == "Star stir rain moon"
+
+expect edit_distance("kitten".char_list(), "sitting".char_list()) == 3
+expect edit_distance("".char_list(), "sea".char_list()) == 3
+expect edit_distance("sea".char_list(), "".char_list()) == 3
+
+type Mark = a | b | apostrophe | hyphen
+type Length = Int where 1 <= it <= 4
+
+test "just the words with the right number of letters are offered" (
+  list: [List<Mark>],
+  letters: Length,
+) {
+  var listed = List<Text>()
+  for marks in list {
+    inside = marks.map(mark => match mark {
+      :a => "a"
+      :b => "b"
+      :apostrophe => "'"
+      :hyphen => "-a"
+    })
+
+    listed.push_unique("b{inside.join("")}")
+  }
+
+  fitting = listed.filter(text => text.count("a") + text.count("b") == letters)
+  expect offered(listed.join("\n"), letters, none, limit: list.size + 1) == fitting.join(" ")
+  expect offered(listed.join("\n"), letters, "abba", limit: list.size + 1)
+      .words()
+      .list()
+      .sorted()
+      .join(" ")
+    == fitting.sorted().join(" ")
+}
