@@ -16,11 +16,9 @@ pub data Slip { kind: Kind, word: Size, digit: Size }
 // `digits_spelled` is how many words the poem will have once its slips are mended.
 pub data Alignment { slips: List<Slip>, digits_spelled: Size }
 
-// One way to read the start of the draft, which has got as far as this word and this digit.
-type Reading { word: Size, digit: Size, trail: Frozen<Trail> }
-
-// A reading's slips, latest first. Readings share their earlier slips, and dead ends are freed.
-type Trail = clean | slipped(Slip, Frozen<Trail>)
+// How far the draft can be read with this many slips. A reading's offset is its digit's position
+// minus its word's, and `words` has the furthest word for each offset from -slips to slips.
+type Frontier { slips: Size, words: List<Int> }
 
 // At worst every word is a slip, so no more words than that can be missing.
 pub fn digits_needed(word_count: Size) -> Int { 2 * word_count }
@@ -30,68 +28,76 @@ pub fn digits_needed(word_count: Size) -> Int { 2 * word_count }
 pub fn align(lengths: [Size], wanted: [Size]) -> Alignment {
   require wanted.size >= digits_needed(lengths.size)
 
-  // With n slips, a reading is from n digits behind its words to n ahead. The frontier has the
-  // furthest reading for each of those offsets, in order.
-  var frontier: List<Reading> = [read_on(0, 0, Frozen.of(Trail.clean), lengths, wanted)]
+  start = Frontier { slips: 0, words: [read_on(lengths, wanted, 0, 0)] }
+  var frontier = start
   loop {
-    if frontier.last_where(reading => reading.word == lengths.size) is some(finished) {
-      return Alignment { slips: slips_in(finished.trail.value), digits_spelled: finished.digit }
+    if frontier.words.find_last_where(word => word == lengths.size) is some(at) {
+      offset = at - frontier.slips
+      slips = trace_back(lengths, wanted, start, frontier.slips, offset)
+      return Alignment { slips, digits_spelled: lengths.size + offset }
     }
 
-    frontier = with_one_more_slip(frontier, lengths, wanted)
+    frontier = frontier.next(lengths, wanted)
   }
 }
 
-fn with_one_more_slip(frontier: [Reading], lengths: [Size], wanted: [Size]) -> List<Reading> {
-  var next = List<Reading>()
-  for at in 0..frontier.size + 2 {
-    kind = best_slip(frontier, at)
-    from = frontier[source(at, kind)]
-    trail = Frozen.of(Trail.slipped(Slip { kind, word: from.word, digit: from.digit }, from.trail))
-    next.push(read_on(from.word + kind.words, from.digit + kind.digits, trail, lengths, wanted))
-  }
+// Reads on from a word for as long as the draft stays in step, and returns where that ends.
+fn read_on(lengths: [Size], wanted: [Size], from: Int, offset: Int) -> Int {
+  var word = from
+  while word < lengths.size and lengths[word] == wanted[word + offset] { word += 1 }
 
-  next
+  word
 }
 
-// The position in one frontier from which a slip of this kind leads to `at` in the next.
-fn source(at: Int, kind: Kind) -> Int { at - 1 + kind.words - kind.digits }
+// The frontier for one more slip.
+fn Frontier.next(self, lengths: [Size], wanted: [Size]) -> Frontier {
+  slips = @slips + 1
+  var words = List<Int>()
+  for at in 0..2 * slips + 1 {
+    offset = at - slips
+    words.push(read_on(lengths, wanted, @word_after(@best_slip(offset), offset), offset))
+  }
 
-// The kind of slip that gets furthest into the draft, of those that lead to `at`.
-fn best_slip(frontier: [Reading], at: Int) -> Kind {
-  wrong_length = word_after(frontier, at, :wrong_length)
-  missing = word_after(frontier, at, :missing)
-  extra = word_after(frontier, at, :extra)
+  Frontier { slips, words }
+}
+
+// The kind of slip that gets furthest into the draft, of those that lead to this offset.
+fn Frontier.best_slip(self, offset: Int) -> Kind {
+  wrong_length = @word_after(:wrong_length, offset)
+  missing = @word_after(:missing, offset)
+  extra = @word_after(:extra, offset)
   if wrong_length >= max(missing, extra) { return :wrong_length }
   if missing >= extra { :missing } else { :extra }
 }
 
-// Returns -1 at the frontier's edges, where a kind of slip has no reading to start from.
-fn word_after(frontier: [Reading], at: Int, kind: Kind) -> Int {
-  from = frontier.get(source(at, kind)) else return -1
-  from.word + kind.words
+// Returns -1 at the frontier's edges, where this kind of slip has no reading to start from.
+fn Frontier.word_after(self, kind: Kind, offset: Int) -> Int {
+  word = @words.get(@slips + offset_before(kind, offset)) else return -1
+  word + kind.words
 }
 
-// Reads on from a word and a digit for as long as they stay in step.
-fn read_on(
-  word: Size,
-  digit: Size,
-  take trail: Frozen<Trail>,
+fn offset_before(kind: Kind, offset: Int) -> Int { offset + kind.words - kind.digits }
+
+// Returns the `count` slips that lead from `start` to this offset. Keeping every frontier for this
+// would take gigabytes if a long draft were far out of step, so they're worked out again by halves.
+fn trace_back(
   lengths: [Size],
   wanted: [Size],
-) -> Reading {
-  var run = 0
-  while word + run < lengths.size and lengths[word + run] == wanted[digit + run] { run += 1 }
-
-  Reading { word: word + run, digit: digit + run, trail }
-}
-
-fn slips_in(trail: Trail) -> List<Slip> {
-  var slips = List<Slip>(), rest = trail
-  while rest is :slipped(slip, earlier) {
-    slips.push(slip)
-    rest = earlier.value
+  start: Frontier,
+  count: Size,
+  offset: Int,
+) -> List<Slip> {
+  if count == 0 { return [] }
+  if count == 1 {
+    kind = start.best_slip(offset)
+    word = start.word_after(kind, offset) - kind.words
+    return [Slip { kind, word, digit: word + offset_before(kind, offset) }]
   }
 
-  slips.reversed()
+  half = count / 2
+  var middle = copy start
+  for _ in 0..half { middle = middle.next(lengths, wanted) }
+
+  later = trace_back(lengths, wanted, middle, count - half, offset)
+  trace_back(lengths, wanted, start, half, later[0].digit - later[0].word) + later
 }
