@@ -1,6 +1,8 @@
 // Works out a number's decimal digits one at a time, in whole numbers only. No digit depends on how
 // many were asked for.
-import big { Nat }
+part proofs/digits
+
+import big { Nat, power }
 import ./number { Number }
 
 pub type Digit = Int where 0 <= it <= 9
@@ -15,12 +17,80 @@ pub data Expansion {
   digits: List<Digit>,
 }
 
+// The whole number that some digits make.
+pub spec fn value_of(digits: [Digit]) -> Int {
+  claim result >= 0
+
+  last = digits.last() else return 0
+  10 * value_of(digits[..digits.size - 1]) + last
+}
+
+// Roots are compared by their squares, which keeps everything in whole numbers.
+pub spec fn raised(n: Int, is_root: Bool) -> Int {
+  if is_root { n * n } else { n }
+}
+
+// `top / bottom`, or its root, is at least 0.`digits`, and less than that with 1 more in the last
+// place.
+pub spec fn is_cut_from(digits: [Digit], top: Int, bottom: Int, is_root: Bool) -> Bool {
+  raised(value_of(digits), is_root) * bottom
+    <= top * power(raised(10, is_root), digits.size)
+    < raised(value_of(digits) + 1, is_root) * bottom
+}
+
+// The denominator that the number has once its point is moved this many places to the left.
+pub spec fn shifted(number: Number, places: Int) -> Int {
+  number.denominator.value() * power(raised(10, number.is_root), places)
+}
+
+// It takes just this many places to bring the number below 1.
+pub spec fn has_whole_digits(number: Number, places: Int) -> Bool {
+  number.numerator.value() < shifted(number, places)
+    and every fewer in 0..places { shifted(number, fewer) <= number.numerator.value() }
+}
+
+pub spec fn is_exact(expansion: Expansion, number: Number) -> Bool {
+  has_whole_digits(number, expansion.before_point)
+    and is_cut_from(
+      expansion.digits,
+      number.numerator.value(),
+      shifted(number, expansion.before_point),
+      number.is_root,
+    )
+}
+
+// Asking for more digits changes none of the earlier ones, and doesn't move the point.
+pub proof fn longer_keeps_earlier_digits(number: Number, short: Expansion, long: Expansion) {
+  require is_exact(short, number), is_exact(long, number), short.digits.size <= long.digits.size
+
+  claim short.before_point == long.before_point
+  claim short.digits == long.digits[..short.digits.size]
+
+  prove short.before_point == long.before_point
+
+  cuts_agree(
+    short.digits,
+    long.digits,
+    number.numerator.value(),
+    shifted(number, short.before_point),
+    number.is_root,
+  )
+}
+
 pub fn expand(number: Number, count: Int) -> Expansion {
+  require count >= 0
+
+  claim result.digits.size == count
+  claim is_exact(result, number)
+
   // Move the point left until the number is below 1, so that every digit is found in the same way.
   // One place in a root is two places in its square.
   place = Nat.from_u64(if number.is_root { 100 } else { 10 })
   var divisor = number.denominator, before_point = 0
   while number.numerator.compare(divisor) >= 0 {
+    invariant before_point >= 0 and divisor.value() == shifted(number, before_point)
+    invariant every fewer in 0..before_point { shifted(number, fewer) <= number.numerator.value() }
+
     divisor = divisor.mul(place)
     before_point += 1
   }
@@ -36,12 +106,25 @@ pub fn expand(number: Number, count: Int) -> Expansion {
 
 // Long division.
 fn fraction_digits(numerator: Nat, divisor: Nat, count: Int) -> List<Digit> {
+  proved require count >= 0, numerator.value() < divisor.value()
+
+  claim result.size == count
+  claim is_cut_from(result, numerator.value(), divisor.value(), false)
+
   ten = Nat.from_u64(10)
   var digits = List<Digit>(), remainder = numerator
-  for _ in 0..count {
+  for done in 0..count {
+    invariant digits.size == done and remainder.value() < divisor.value()
+    invariant value_of(digits) * divisor.value() + remainder.value()
+      == numerator.value() * power(10, done)
+
     remainder = remainder.mul(ten)
     var digit = 0
     while remainder.checked_sub(divisor) is some(rest) {
+      invariant digit >= 0
+      invariant (10 * value_of(digits) + digit) * divisor.value() + remainder.value()
+        == numerator.value() * power(10, done + 1)
+
       remainder = rest
       digit += 1
     }
@@ -55,15 +138,30 @@ fn fraction_digits(numerator: Nat, divisor: Nat, count: Int) -> List<Digit> {
 // The schoolbook square root. If the digits so far make the whole number `root`, then adding 1 to
 // it adds 2 × root + 1 to its square. Each digit is how many such steps the remainder can pay for.
 fn root_digits(numerator: Nat, divisor: Nat, count: Int) -> List<Digit> {
+  proved require count >= 0, numerator.value() < divisor.value()
+
+  claim result.size == count
+  claim is_cut_from(result, numerator.value(), divisor.value(), true)
+
   ten = Nat.from_u64(10)
   hundred = Nat.from_u64(100)
   var digits = List<Digit>(), remainder = numerator
   var doubled = Nat.zero()  // 2 × root × divisor
-  for _ in 0..count {
+  for done in 0..count {
+    invariant digits.size == done and remainder.value() < doubled.value() + divisor.value()
+    invariant doubled.value() == 2 * value_of(digits) * divisor.value()
+    invariant value_of(digits) * value_of(digits) * divisor.value() + remainder.value()
+      == numerator.value() * power(100, done)
+
     remainder = remainder.mul(hundred)
     doubled = doubled.mul(ten)
     var digit = 0
     loop {
+      invariant digit >= 0
+      invariant doubled.value() == 2 * (10 * value_of(digits) + digit) * divisor.value()
+      invariant raised(10 * value_of(digits) + digit, true) * divisor.value() + remainder.value()
+        == numerator.value() * power(100, done + 1)
+
       step = doubled.add(divisor)
       remainder = remainder.checked_sub(step) else break
       doubled = step.add(divisor)
