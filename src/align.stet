@@ -2,6 +2,7 @@
 //
 // This is Ukkonen's method for edit distance. It finds how far the draft can be read with no slips,
 // then with one, and so on, so a long poem with few slips takes little work.
+part proofs/align
 
 // The columns say how many words and how many digits a slip uses up.
 pub table Kind | words: Size | digits: Size {
@@ -16,6 +17,30 @@ pub data Slip { kind: Kind, word: Size, digit: Size }
 // `digits_spelled` is how many words the poem will have once its slips are mended.
 pub data Alignment { slips: List<Slip>, digits_spelled: Size }
 
+// The words from `from` up to `to` all fit the digits that are `offset` places on from them.
+pub spec fn in_step(lengths: [Size], wanted: [Size], from: Int, to: Int, offset: Int) -> Bool {
+  0 <= from <= to <= lengths.size
+    and 0 <= from + offset
+    and to + offset <= wanted.size
+    and every word in from..to { lengths[word] == wanted[word + offset] }
+}
+
+// Apart from these slips, the words before `word` spell the digits before `digit`.
+pub spec fn explains(
+  lengths: [Size],
+  wanted: [Size],
+  slips: [Slip],
+  word: Int,
+  digit: Int,
+) -> Bool {
+  last = slips.last() else return word == digit and in_step(lengths, wanted, 0, word, 0)
+  next_word = if last.kind is :missing { last.word } else { last.word + 1 }
+  next_digit = if last.kind is :extra { last.digit } else { last.digit + 1 }
+  next_digit - next_word == digit - word
+    and in_step(lengths, wanted, next_word, word, digit - word)
+    and explains(lengths, wanted, slips[..slips.size - 1], last.word, last.digit)
+}
+
 // How far the draft can be read with this many slips. A reading's offset is its digit's position
 // minus its word's, and `words` has the furthest word for each offset from -slips to slips.
 type Frontier { slips: Size, words: List<Int> }
@@ -28,12 +53,32 @@ pub fn digits_needed(word_count: Size) -> Int { 2 * word_count }
 pub fn align(lengths: [Size], wanted: [Size]) -> Alignment {
   require wanted.size >= digits_needed(lengths.size)
 
+  claim explains(lengths, wanted, result.slips, lengths.size, result.digits_spelled)
+  claim every other: List<Slip> {
+    every digit: Size {
+      if explains(lengths, wanted, other, lengths.size, digit) {
+        result.slips.size < other.size
+          or (result.slips.size == other.size and result.digits_spelled >= digit)
+      }
+    }
+  } by {
+    reach_is_furthest(lengths, wanted, other, lengths.size, digit)
+  }
+
+  claim result.slips.is_empty() == in_step(lengths, wanted, 0, lengths.size, 0) by {
+    reach_is_furthest(lengths, wanted, [], lengths.size, lengths.size)
+  }
+
   start = Frontier { slips: 0, words: [read_on(lengths, wanted, 0, 0)] }
   var frontier = start
   loop {
+    invariant is_frontier(lengths, wanted, frontier)
+    invariant is_unfinished(lengths, wanted, frontier.slips)
+
     if frontier.words.find_last_where(word => word == lengths.size) is some(at) {
       offset = at - frontier.slips
       slips = trace_back(lengths, wanted, start, frontier.slips, offset)
+      proof path_explains(lengths, wanted, slips, offset)
       return Alignment { slips, digits_spelled: lengths.size + offset }
     }
 
@@ -41,19 +86,46 @@ pub fn align(lengths: [Size], wanted: [Size]) -> Alignment {
   }
 }
 
+// Take one word out of a poem that's in step. Unless the rest still is, that's one missing word.
+pub proof fn one_missing_word_is_one_slip(lengths: [Size], wanted: [Size], gap: Size) {
+  require gap < lengths.size, wanted.size >= digits_needed(lengths.size)
+  require lengths == wanted[..gap] + wanted[gap + 1..lengths.size + 1]
+  require lengths != wanted[..lengths.size]
+
+  claim if align(lengths, wanted) returns alignment {
+    alignment.slips is [slip] and slip.kind == :missing
+  }
+
+  dropped: List<Slip> = [Slip { kind: :missing, word: gap, digit: gap }]
+  prove explains(lengths, wanted, dropped, lengths.size, lengths.size + 1)
+}
+
 // Reads on from a word for as long as the draft stays in step, and returns where that ends.
 fn read_on(lengths: [Size], wanted: [Size], from: Int, offset: Int) -> Int {
+  claim result == run_end(lengths, wanted, from, offset)
+
   var word = from
-  while word < lengths.size and lengths[word] == wanted[word + offset] { word += 1 }
+  while word < lengths.size and lengths[word] == wanted[word + offset] {
+    invariant run_end(lengths, wanted, word, offset) == run_end(lengths, wanted, from, offset)
+
+    word += 1
+  }
 
   word
 }
 
 // The frontier for one more slip.
 fn Frontier.next(self, lengths: [Size], wanted: [Size]) -> Frontier {
+  proved require is_frontier(lengths, wanted, self)
+
+  claim result.slips == @slips + 1 and is_frontier(lengths, wanted, result)
+
   slips = @slips + 1
   var words = List<Int>()
   for at in 0..2 * slips + 1 {
+    invariant words.size == at
+    invariant every done in 0..at { words[done] == reach(lengths, wanted, slips, done - slips) }
+
     offset = at - slips
     words.push(read_on(lengths, wanted, @word_after(@best_slip(offset), offset), offset))
   }
@@ -87,6 +159,12 @@ fn trace_back(
   count: Size,
   offset: Int,
 ) -> List<Slip> {
+  proved require is_frontier(lengths, wanted, start)
+  proved require -(start.slips + count) <= offset <= start.slips + count
+
+  claim result.size == count
+  claim is_path(lengths, wanted, result, start.slips, offset)
+
   if count == 0 { return [] }
   if count == 1 {
     kind = start.best_slip(offset)
@@ -96,8 +174,14 @@ fn trace_back(
 
   half = count / 2
   var middle = copy start
-  for _ in 0..half { middle = middle.next(lengths, wanted) }
+  for done in 0..half {
+    invariant middle.slips == start.slips + done and is_frontier(lengths, wanted, middle)
+
+    middle = middle.next(lengths, wanted)
+  }
 
   later = trace_back(lengths, wanted, middle, count - half, offset)
-  trace_back(lengths, wanted, start, half, later[0].digit - later[0].word) + later
+  earlier = trace_back(lengths, wanted, start, half, later[0].digit - later[0].word)
+  proof paths_join(lengths, wanted, earlier, later, start.slips, offset)
+  earlier + later
 }

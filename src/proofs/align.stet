@@ -1,0 +1,155 @@
+// Why the alignment explains the draft, and why no shorter one does.
+part of align
+
+spec fn run_end(lengths: [Size], wanted: [Size], word: Int, offset: Int) -> Int {
+  claim result >= word
+  decreases lengths.size - word
+
+  fits = 0 <= word < lengths.size
+    and 0 <= word + offset < wanted.size
+    and lengths[word] == wanted[word + offset]
+  if fits { run_end(lengths, wanted, word + 1, offset) } else { word }
+}
+
+// What a frontier holds for an offset. Outside the frontier it's -2, so that no slip starts there.
+spec fn reach(lengths: [Size], wanted: [Size], slips: Int, offset: Int) -> Int {
+  claim if -slips <= offset <= slips { result >= 0 } else { result == -2 }
+  decreases slips
+
+  if not (-slips <= offset <= slips) { return -2 }
+  if slips == 0 { return run_end(lengths, wanted, 0, 0) }
+
+  wrong_length = reach(lengths, wanted, slips - 1, offset) + 1
+  missing = reach(lengths, wanted, slips - 1, offset - 1)
+  extra = reach(lengths, wanted, slips - 1, offset + 1) + 1
+  run_end(lengths, wanted, max(wrong_length, max(missing, extra)), offset)
+}
+
+spec fn is_frontier(lengths: [Size], wanted: [Size], frontier: Frontier) -> Bool {
+  frontier.words.size == 2 * frontier.slips + 1 and every at, word in frontier.words {
+    word == reach(lengths, wanted, frontier.slips, at - frontier.slips)
+  }
+}
+
+// No reading with fewer slips than this gets to the end of the draft.
+spec fn is_unfinished(lengths: [Size], wanted: [Size], slips: Int) -> Bool {
+  every fewer in 0..slips {
+    every offset in -fewer..=fewer { reach(lengths, wanted, fewer, offset) < lengths.size }
+  }
+}
+
+// The slip starts on the frontier for `before` slips, and leads to this offset on the next.
+spec fn is_link(lengths: [Size], wanted: [Size], slip: Slip, before: Int, offset: Int) -> Bool {
+  -before <= slip.digit - slip.word <= before
+    and slip.word == reach(lengths, wanted, before, slip.digit - slip.word)
+    and offset == slip.digit + slip.kind.digits - slip.word - slip.kind.words
+    and reach(lengths, wanted, before + 1, offset)
+      == run_end(lengths, wanted, slip.word + slip.kind.words, offset)
+}
+
+// Each slip leads to the next, and the last to this offset.
+spec fn is_path(lengths: [Size], wanted: [Size], slips: [Slip], before: Int, offset: Int) -> Bool {
+  every at, slip in slips {
+    is_link(
+      lengths,
+      wanted,
+      slip,
+      before + at,
+      if at + 1 < slips.size { slips[at + 1].digit - slips[at + 1].word } else { offset },
+    )
+  }
+}
+
+proof fn paths_join(
+  lengths: [Size],
+  wanted: [Size],
+  earlier: [Slip],
+  later: [Slip],
+  before: Int,
+  offset: Int,
+) {
+  require later.size > 0, is_path(lengths, wanted, later, before + earlier.size, offset)
+  require is_path(lengths, wanted, earlier, before, later[0].digit - later[0].word)
+
+  claim is_path(lengths, wanted, earlier + later, before, offset)
+}
+
+proof fn run_is_in_step(lengths: [Size], wanted: [Size], word: Int, offset: Int) {
+  require 0 <= word <= lengths.size, 0 <= word + offset <= wanted.size
+
+  claim in_step(lengths, wanted, word, run_end(lengths, wanted, word, offset), offset)
+  decreases lengths.size - word
+
+  if run_end(lengths, wanted, word, offset) > word {
+    run_is_in_step(lengths, wanted, word + 1, offset)
+  }
+}
+
+// Each slip gets at least one word further at offset 0, so there are never more slips than words.
+proof fn slips_make_progress(lengths: [Size], wanted: [Size], slips: Int) {
+  require slips >= 0
+
+  claim reach(lengths, wanted, slips, 0) >= slips
+  decreases slips
+
+  if slips > 0 { slips_make_progress(lengths, wanted, slips - 1) }
+}
+
+proof fn path_explains(lengths: [Size], wanted: [Size], slips: [Slip], offset: Int) {
+  require wanted.size >= 2 * lengths.size, -slips.size <= offset <= slips.size
+  require is_path(lengths, wanted, slips, 0, offset), is_unfinished(lengths, wanted, slips.size)
+
+  claim explains(
+    lengths,
+    wanted,
+    slips,
+    reach(lengths, wanted, slips.size, offset),
+    reach(lengths, wanted, slips.size, offset) + offset,
+  )
+
+  if slips.last() is some(last) {
+    prove is_link(lengths, wanted, last, slips.size - 1, offset)
+    slips_make_progress(lengths, wanted, slips.size - 1)
+    prove last.word < lengths.size and slips.size <= lengths.size
+    path_explains(lengths, wanted, slips[..slips.size - 1], last.digit - last.word)
+    run_is_in_step(lengths, wanted, last.word + last.kind.words, offset)
+  } else {
+    run_is_in_step(lengths, wanted, 0, 0)
+  }
+}
+
+// A run that starts inside a stretch that's in step, or past it, gets at least to its end.
+proof fn run_covers(lengths: [Size], wanted: [Size], from: Int, to: Int, word: Int, offset: Int) {
+  require in_step(lengths, wanted, from, to, offset), word >= from
+
+  claim run_end(lengths, wanted, word, offset) >= to
+  decreases to - word
+
+  if word < to { run_covers(lengths, wanted, from, to, word + 1, offset) }
+}
+
+proof fn reach_is_furthest(lengths: [Size], wanted: [Size], slips: [Slip], word: Int, digit: Int) {
+  claim if explains(lengths, wanted, slips, word, digit) {
+    -slips.size <= digit - word <= slips.size
+      and word <= reach(lengths, wanted, slips.size, digit - word)
+  }
+
+  if not explains(lengths, wanted, slips, word, digit) { return }
+  offset = digit - word
+  if slips.last() is some(last) {
+    reach_is_furthest(lengths, wanted, slips[..slips.size - 1], last.word, last.digit)
+    wrong_length = reach(lengths, wanted, slips.size - 1, offset) + 1
+    missing = reach(lengths, wanted, slips.size - 1, offset - 1)
+    extra = reach(lengths, wanted, slips.size - 1, offset + 1) + 1
+    run_covers(
+      lengths,
+      wanted,
+      last.word + last.kind.words,
+      word,
+      max(wrong_length, max(missing, extra)),
+      offset,
+    )
+  } else {
+    run_covers(lengths, wanted, 0, word, 0, 0)
+  }
+}
