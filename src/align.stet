@@ -54,6 +54,7 @@ pub fn align(lengths: [Size], wanted: [Size]) -> Alignment {
   require wanted.size >= digits_needed(lengths.size)
 
   claim explains(lengths, wanted, result.slips, lengths.size, result.digits_spelled)
+  claim result.digits_spelled <= digits_needed(lengths.size)
   claim every other: List<Slip> {
     every digit: Size {
       if explains(lengths, wanted, other, lengths.size, digit) {
@@ -78,6 +79,7 @@ pub fn align(lengths: [Size], wanted: [Size]) -> Alignment {
     if frontier.words.find_last_where(word => word == lengths.size) is some(at) {
       offset = at - frontier.slips
       slips = trace_back(lengths, wanted, start, frontier.slips, offset)
+      proof slips_make_progress(lengths, wanted, max(frontier.slips - 1, 0))
       proof path_explains(lengths, wanted, slips, offset)
       return Alignment { slips, digits_spelled: lengths.size + offset }
     }

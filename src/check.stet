@@ -1,6 +1,6 @@
 // Checks a draft against a number.
 import ./align { Alignment }
-import ./digits { Expansion, letters_for }
+import ./digits { Expansion, letters_for, stands_for }
 import ./number { Number }
 import ./words { Placed }
 
@@ -10,6 +10,20 @@ pub const lookahead = 5
 pub data Checked { expansion: Expansion, alignment: Alignment }
 
 pub fn check(draft: [Placed], number: Number) -> Checked {
+  claim digits.is_exact(result.expansion, number)
+  claim result.expansion.digits.size >= result.alignment.digits_spelled + lookahead
+  claim result.alignment.slips.is_empty() == every at, placed in draft {
+    stands_for(words.letter_count(placed.word.text), result.expansion.digits[at])
+  }
+
+  claim align.explains(
+    draft.map(placed => placed.word.letters),
+    result.expansion.digits.map(digit => letters_for(digit)),
+    result.alignment.slips,
+    draft.size,
+    result.alignment.digits_spelled,
+  )
+
   expansion = digits.expand(number, align.digits_needed(draft.size) + lookahead)
   lengths = draft.map(placed => placed.word.letters)
   wanted = expansion.digits.map(digit => letters_for(digit))

@@ -9,7 +9,14 @@ pub type Digit = Int where 0 <= it <= 9
 
 // How many letters a word needs, to stand for this digit.
 pub fn letters_for(digit: Digit) -> Size {
+  claim every letters: Size { stands_for(letters, digit) == (letters == result) }
+
   if digit == 0 { 10 } else { digit }
+}
+
+// The same rule, as a listener reads it back.
+pub spec fn stands_for(letters: Int, digit: Int) -> Bool {
+  1 <= letters <= 10 and letters % 10 == digit
 }
 
 pub data Expansion {

@@ -35,6 +35,12 @@ fn describe(slip: Slip, draft: [Placed], checked: Checked) -> Text {
 
 // Returns none for an extra word, which only has to be taken out.
 fn suggestions(slip: Slip, draft: [Placed], checked: Checked, source: Suggesting) -> List<Word>? {
+  claim if result is some(found) {
+    every word in found {
+      digits.stands_for(words.letter_count(word.text), checked.expansion.digits[slip.digit])
+    }
+  }
+
   needed = checked.letters_at(slip.digit)
   match slip.kind {
     :wrong_length => source.list.suggest(needed, draft[slip.word].word, source.limit)

@@ -7,8 +7,12 @@ pub type WordList { entries: List<Entry> }
 // `spelling` is the word without case, for comparing it with others.
 type Entry { word: Word, spelling: List<Char> }
 
+pub spec fn WordList.words(self) -> [Word] { @entries.map(entry => entry.word) }
+
 // A word that's listed twice, even in another case, is kept as it was first written.
 pub fn WordList.new(listed: [Word]) -> WordList {
+  claim every word in result.words() { listed.has(word) }
+
   var entries = List<Entry>(), seen = Set<Text>()
   for word in listed {
     key = unicode.name_key(word.text)
@@ -22,6 +26,12 @@ pub fn WordList.new(listed: [Word]) -> WordList {
 // `replaced` come first, and otherwise they keep the poet's order.
 pub fn WordList.suggest(self, letters: Size, replaced: Word?, limit: Int) -> List<Word> {
   require limit >= 1
+
+  claim every word in result {
+    words.letter_count(word.text) == letters and @words().has(word)
+  }
+
+  claim result.size == min(limit, @words().count(word => word.letters == letters))
 
   original = replaced.map(word => unicode.name_key(word.text).char_list())
   var ranked = List<(Int, Size)>()

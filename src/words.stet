@@ -4,6 +4,7 @@ import unicode
 
 // `text` is safe to print, and has each accent joined to its letter.
 pub type Word { pub readonly text: Text, pub readonly letters: Size }
+  claim @letters == letter_count(@text)
 
 pub fn Word.new(typed: Str) -> Word {
   text = unicode.nfc(printf.replace_control_chars(typed))
