@@ -66,9 +66,7 @@ pub fn align(lengths: [Size], wanted: [Size]) -> Alignment {
     reach_is_furthest(lengths, wanted, other, lengths.size, digit)
   }
 
-  claim result.slips.is_empty() == in_step(lengths, wanted, 0, lengths.size, 0) by {
-    reach_is_furthest(lengths, wanted, [], lengths.size, lengths.size)
-  }
+  claim result.slips.is_empty() == in_step(lengths, wanted, 0, lengths.size, 0)
 
   start = Frontier { slips: 0, words: [read_on(lengths, wanted, 0, 0)] }
   var frontier = start
@@ -107,11 +105,7 @@ fn read_on(lengths: [Size], wanted: [Size], from: Int, offset: Int) -> Int {
   claim result == run_end(lengths, wanted, from, offset)
 
   var word = from
-  while word < lengths.size and lengths[word] == wanted[word + offset] {
-    invariant run_end(lengths, wanted, word, offset) == run_end(lengths, wanted, from, offset)
-
-    word += 1
-  }
+  while word < lengths.size and lengths[word] == wanted[word + offset] { word += 1 }
 
   word
 }
@@ -126,7 +120,6 @@ fn Frontier.next(self, lengths: [Size], wanted: [Size]) -> Frontier {
   var words = List<Int>()
   for at in 0..2 * slips + 1 {
     invariant words.size == at
-    invariant every done in 0..at { words[done] == reach(lengths, wanted, slips, done - slips) }
 
     offset = at - slips
     words.push(read_on(lengths, wanted, @word_after(@best_slip(offset), offset), offset))
@@ -184,6 +177,5 @@ fn trace_back(
 
   later = trace_back(lengths, wanted, middle, count - half, offset)
   earlier = trace_back(lengths, wanted, start, half, later[0].digit - later[0].word)
-  proof paths_join(lengths, wanted, earlier, later, start.slips, offset)
   earlier + later
 }

@@ -73,8 +73,6 @@ pub proof fn longer_keeps_earlier_digits(number: Number, short: Expansion, long:
   claim short.before_point == long.before_point
   claim short.digits == long.digits[..short.digits.size]
 
-  prove short.before_point == long.before_point
-
   cuts_agree(
     short.digits,
     long.digits,
@@ -96,7 +94,6 @@ pub fn expand(number: Number, count: Int) -> Expansion {
   var divisor = number.denominator, before_point = 0
   while number.numerator.compare(divisor) >= 0 {
     invariant before_point >= 0 and divisor.value() == shifted(number, before_point)
-    invariant every fewer in 0..before_point { shifted(number, fewer) <= number.numerator.value() }
 
     divisor = divisor.mul(place)
     before_point += 1
@@ -128,7 +125,6 @@ fn fraction_digits(numerator: Nat, divisor: Nat, count: Int) -> List<Digit> {
     remainder = remainder.mul(ten)
     var digit = 0
     while remainder.checked_sub(divisor) is some(rest) {
-      invariant digit >= 0
       invariant (10 * value_of(digits) + digit) * divisor.value() + remainder.value()
         == numerator.value() * power(10, done + 1)
 
@@ -164,7 +160,6 @@ fn root_digits(numerator: Nat, divisor: Nat, count: Int) -> List<Digit> {
     doubled = doubled.mul(ten)
     var digit = 0
     loop {
-      invariant digit >= 0
       invariant doubled.value() == 2 * (10 * value_of(digits) + digit) * divisor.value()
       invariant raised(10 * value_of(digits) + digit, true) * divisor.value() + remainder.value()
         == numerator.value() * power(100, done + 1)

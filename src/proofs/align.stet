@@ -60,20 +60,6 @@ spec fn is_path(lengths: [Size], wanted: [Size], slips: [Slip], before: Int, off
   }
 }
 
-proof fn paths_join(
-  lengths: [Size],
-  wanted: [Size],
-  earlier: [Slip],
-  later: [Slip],
-  before: Int,
-  offset: Int,
-) {
-  require later.size > 0, is_path(lengths, wanted, later, before + earlier.size, offset)
-  require is_path(lengths, wanted, earlier, before, later[0].digit - later[0].word)
-
-  claim is_path(lengths, wanted, earlier + later, before, offset)
-}
-
 proof fn run_is_in_step(lengths: [Size], wanted: [Size], word: Int, offset: Int) {
   require 0 <= word <= lengths.size, 0 <= word + offset <= wanted.size
 
@@ -108,13 +94,9 @@ proof fn path_explains(lengths: [Size], wanted: [Size], slips: [Slip], offset: I
   )
 
   if slips.last() is some(last) {
-    prove is_link(lengths, wanted, last, slips.size - 1, offset)
     slips_make_progress(lengths, wanted, slips.size - 1)
-    prove last.word < lengths.size and slips.size <= lengths.size
     path_explains(lengths, wanted, slips[..slips.size - 1], last.digit - last.word)
     run_is_in_step(lengths, wanted, last.word + last.kind.words, offset)
-  } else {
-    run_is_in_step(lengths, wanted, 0, 0)
   }
 }
 
@@ -149,7 +131,5 @@ proof fn reach_is_furthest(lengths: [Size], wanted: [Size], slips: [Slip], word:
       max(wrong_length, max(missing, extra)),
       offset,
     )
-  } else {
-    run_covers(lengths, wanted, 0, word, 0, 0)
   }
 }
