@@ -1,0 +1,31 @@
+#!/bin/sh
+# Runs the built program, $PROGRAM, on a book-length poem and a dictionary-sized word list.
+set -eu
+
+number=sqrt:1990-07-14
+
+# Checks a draft, and expects this exit code and a line of the report that starts with this text.
+expect_check() {
+  code=0
+  "$PROGRAM" check "$number" "$1" --words list > out || code=$?
+  [ "$code" = "$2" ] && grep -q "^$3" out || { echo "$1: exit code $code"; tail -n 5 out; exit 1; }
+}
+
+# 100,000 different words, of 5 to 10 letters.
+awk 'BEGIN { for (n = 0; n < 100000; n++) print substr("sssss", 1, n % 6) sprintf("%05d", n) }' |
+  tr 0-9 a-j > list
+
+# A poem of 10,000 words, one on each line.
+"$PROGRAM" pattern "$number" -n 10000 --per-line 1 | grep _ | tr _ a > poem
+expect_check poem 0 "In step. The poem spells $("$PROGRAM" digits "$number" -n 10000)\$"
+
+sed 3d poem > one_missing
+expect_check one_missing 1 'line 3, word 1: a word of 6 letters is missing'
+expect_check one_missing 1 '1 slip\.'
+
+awk 'NR % 100 != 50' poem > many_missing
+expect_check many_missing 1 '100 slips\.'
+
+# The alignment's worst case, where no word fits any digit.
+head -n 3000 poem | sed 's/.*/unpronounceable/' > none_fit
+expect_check none_fit 1 '3,000 slips\.'
