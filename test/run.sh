@@ -26,3 +26,9 @@ expect_text err 'over zero'
 
 expect_exit 0 "$PROGRAM" --help
 expect_text out usage
+
+printf 'I knew a sparrow\n' > draft
+printf 'moon\nspar\n' > words
+expect_exit 1 "$PROGRAM" check sqrt:2 --words words < draft
+expect_text out '"sparrow" has 7 letters, but needs 4'
+expect_text out 'try: spar, moon'

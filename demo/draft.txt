@@ -1,0 +1,3 @@
+Rain sang across a footbridge
+as waited for a midnight train,
+watching the silver fish
