@@ -50,7 +50,7 @@ These hold for every input, whenever the program gives an answer.
   none of the earlier ones.
 - A draft has no slips just when each word has its digit's length, with ten letters for 0.
 - Apart from the slips that are found, the draft spells the digits. No smaller set of slips would
-  account for it, among those that end within two digits for each of its words.
+  account for it, however far along the digits it went.
 - Taking one word out of a poem that's in step gives one slip, a missing word, unless what's left
   is still in step.
 - Every suggested word is from the list, and has the number of letters that its digit needs.
@@ -58,6 +58,6 @@ These hold for every input, whenever the program gives an answer.
 ## What's only tested
 
 Reading the number from the command line, splitting text into words, which characters count as
-letters, the order of suggestions, the blank pattern, and the printed text and exit codes. So is the
-rule that looking further along the digits would never find fewer slips. That the program always
-finishes without a crash isn't proved either: its indexes and sums are checked at run time.
+letters, the order of suggestions, the blank pattern, and the printed text and exit codes. That the
+program always finishes without a crash isn't proved either: its indexes and sums are checked at run
+time.

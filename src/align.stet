@@ -33,6 +33,9 @@ pub spec fn explains(
   word: Int,
   digit: Int,
 ) -> Bool {
+  claim if result { 0 <= word <= lengths.size and 0 <= digit <= wanted.size }
+  claim if result { -slips.size <= digit - word <= slips.size }
+
   last = slips.last() else return word == digit and in_step(lengths, wanted, 0, word, 0)
   next_word = if last.kind is :missing { last.word } else { last.word + 1 }
   next_digit = if last.kind is :extra { last.digit } else { last.digit + 1 }
@@ -55,6 +58,7 @@ pub fn align(lengths: [Size], wanted: [Size]) -> Alignment {
 
   claim explains(lengths, wanted, result.slips, lengths.size, result.digits_spelled)
   claim result.digits_spelled <= digits_needed(lengths.size)
+  claim result.slips.size <= lengths.size
   claim every other: List<Slip> {
     every digit: Size {
       if explains(lengths, wanted, other, lengths.size, digit) {

@@ -1,5 +1,7 @@
 // Checks a draft against a number.
-import ./align { Alignment }
+part proofs/check
+
+import ./align { Alignment, Slip, explains }
 import ./digits { Expansion, letters_for, stands_for }
 import ./number { Number }
 import ./words { Placed }
@@ -9,6 +11,33 @@ pub const lookahead = 5
 
 pub data Checked { expansion: Expansion, alignment: Alignment }
 
+// The letters in each word of a draft, counted from its text.
+pub spec fn lengths_in(draft: [Placed]) -> [Size] {
+  draft.map(placed => words.letter_count(placed.word.text))
+}
+
+// The word lengths that some digits ask for.
+pub spec fn lengths_for(expansion: Expansion) -> [Size] {
+  expansion.digits.map(digit => letters_for(digit))
+}
+
+// Apart from the alignment's slips, the whole draft spells the expansion's first digits.
+pub spec fn accounts_for(alignment: Alignment, draft: [Placed], expansion: Expansion) -> Bool {
+  explains(
+    lengths_in(draft),
+    lengths_for(expansion),
+    alignment.slips,
+    draft.size,
+    alignment.digits_spelled,
+  )
+}
+
+// It has fewer slips, or else as many and spells at least as many digits.
+pub spec fn is_as_good(chosen: Alignment, other: Alignment) -> Bool {
+  chosen.slips.size < other.slips.size
+    or (chosen.slips.size == other.slips.size and chosen.digits_spelled >= other.digits_spelled)
+}
+
 pub fn check(draft: [Placed], number: Number) -> Checked {
   claim digits.is_exact(result.expansion, number)
   claim result.expansion.digits.size >= result.alignment.digits_spelled + lookahead
@@ -16,18 +45,54 @@ pub fn check(draft: [Placed], number: Number) -> Checked {
     stands_for(words.letter_count(placed.word.text), result.expansion.digits[at])
   }
 
-  claim align.explains(
-    draft.map(placed => placed.word.letters),
-    result.expansion.digits.map(digit => letters_for(digit)),
-    result.alignment.slips,
-    draft.size,
-    result.alignment.digits_spelled,
-  )
+  claim accounts_for(result.alignment, draft, result.expansion)
+
+  // No other reading has fewer slips, however far along the number's digits it goes.
+  claim every other: Checked {
+    if digits.is_exact(other.expansion, number)
+        and accounts_for(other.alignment, draft, other.expansion) {
+      is_as_good(result.alignment, other.alignment)
+    }
+  } by {
+    needs_no_more_digits(draft, number, result.expansion, other)
+  }
 
   expansion = digits.expand(number, align.digits_needed(draft.size) + lookahead)
   lengths = draft.map(placed => placed.word.letters)
   wanted = expansion.digits.map(digit => letters_for(digit))
+  prove lengths == lengths_in(draft) and wanted == lengths_for(expansion)
   Checked { expansion, alignment: align.align(lengths, wanted) }
+}
+
+// Take one word out of a poem that passes. Unless the rest still does, that's one missing word.
+pub proof fn one_missing_word_is_one_slip(
+  poem: [Placed],
+  draft: [Placed],
+  gap: Size,
+  number: Number,
+) {
+  require gap < poem.size, lengths_in(draft) == lengths_in(poem).without(gap)
+
+  claim if check(poem, number) returns whole and check(draft, number) returns short {
+    if whole.alignment.slips.is_empty() and not short.alignment.slips.is_empty() {
+      short.alignment.slips is [slip] and slip.kind == :missing
+    }
+  }
+
+  if check(poem, number) returns whole and check(draft, number) returns short {
+    if whole.alignment.slips.is_empty() {
+      dropped = Alignment {
+        slips: [Slip { kind: :missing, word: gap, digit: gap }],
+        digits_spelled: poem.size,
+      }
+
+      prove accounts_for(dropped, draft, whole.expansion)
+      other = Checked { expansion: whole.expansion, alignment: dropped }
+      prove digits.is_exact(other.expansion, number)
+        and accounts_for(other.alignment, draft, other.expansion)
+      prove is_as_good(short.alignment, other.alignment)
+    }
+  }
 }
 
 // The length of the word that stands for the digit at this position.
