@@ -44,6 +44,24 @@ pub spec fn explains(
     and explains(lengths, wanted, slips[..slips.size - 1], last.word, last.digit)
 }
 
+// What a poet has after doing as each slip says. They start from the last, so that no position
+// moves before its turn.
+pub spec fn once_mended(lengths: [Size], wanted: [Size], slips: [Slip]) -> [Size] {
+  decreases slips.size
+
+  last = slips.last() else return lengths
+  if last.word + last.kind.words > lengths.size { return [] }
+  if last.digit + last.kind.digits > wanted.size { return [] }
+
+  poem = match last.kind {
+    :wrong_length => lengths.with_item_at(last.word, wanted[last.digit])
+    :missing => lengths[..last.word] + [wanted[last.digit]] + lengths[last.word..]
+    :extra => lengths.without(last.word)
+  }
+
+  once_mended(poem, wanted, slips[..slips.size - 1])
+}
+
 // How far the draft can be read with this many slips. A reading's offset is its digit's position
 // minus its word's, and `words` has the furthest word for each offset from -slips to slips.
 type Frontier { slips: Size, words: List<Int> }
@@ -59,6 +77,7 @@ pub fn align(lengths: [Size], wanted: [Size]) -> Alignment {
   claim explains(lengths, wanted, result.slips, lengths.size, result.digits_spelled)
   claim result.digits_spelled <= digits_needed(lengths.size)
   claim result.slips.size <= lengths.size
+  claim every slip in result.slips { slip.word < lengths.size and slip.digit < wanted.size }
   claim every other: List<Slip> {
     every digit: Size {
       if explains(lengths, wanted, other, lengths.size, digit) {

@@ -32,6 +32,11 @@ pub spec fn accounts_for(alignment: Alignment, draft: [Placed], expansion: Expan
   )
 }
 
+// The draft's word lengths, once the poet has mended every slip.
+pub spec fn mended_lengths(draft: [Placed], checked: Checked) -> [Size] {
+  align.once_mended(lengths_in(draft), lengths_for(checked.expansion), checked.alignment.slips)
+}
+
 // It has fewer slips, or else as many and spells at least as many digits.
 pub spec fn is_as_good(chosen: Alignment, other: Alignment) -> Bool {
   chosen.slips.size < other.slips.size
@@ -46,6 +51,17 @@ pub fn check(draft: [Placed], number: Number) -> Checked {
   }
 
   claim accounts_for(result.alignment, draft, result.expansion)
+  claim mended_lengths(draft, result)
+      == lengths_for(result.expansion)[..result.alignment.digits_spelled] by {
+    align.mending_spells_the_digits(
+      lengths_in(draft),
+      lengths_for(result.expansion),
+      result.alignment.slips,
+      draft.size,
+      result.alignment.digits_spelled,
+      [],
+    )
+  }
 
   // No other reading has fewer slips, however far along the number's digits it goes.
   claim every other: Checked {
@@ -62,6 +78,19 @@ pub fn check(draft: [Placed], number: Number) -> Checked {
   wanted = expansion.digits.map(digit => letters_for(digit))
   prove lengths == lengths_in(draft) and wanted == lengths_for(expansion)
   Checked { expansion, alignment: align.align(lengths, wanted) }
+}
+
+// Mend a draft's slips with any words of the right lengths, and the poem passes its next check.
+pub proof fn mended_poem_passes(draft: [Placed], poem: [Placed], number: Number) {
+  claim if check(draft, number) returns first and check(poem, number) returns second {
+    if lengths_in(poem) == mended_lengths(draft, first) { second.alignment.slips.is_empty() }
+  }
+
+  if check(draft, number) returns first and check(poem, number) returns second {
+    if lengths_in(poem) == mended_lengths(draft, first) {
+      same_lengths(number, first.expansion, second.expansion, poem.size)
+    }
+  }
 }
 
 // Take one word out of a poem that passes. Unless the rest still does, that's one missing word.

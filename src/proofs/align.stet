@@ -133,3 +133,28 @@ proof fn reach_is_furthest(lengths: [Size], wanted: [Size], slips: [Slip], word:
     )
   }
 }
+
+// `rest` is the end of the poem, which has been mended already.
+pub proof fn mending_spells_the_digits(
+  lengths: [Size],
+  wanted: [Size],
+  slips: [Slip],
+  word: Int,
+  digit: Int,
+  rest: [Size],
+) {
+  require explains(lengths, wanted, slips, word, digit)
+
+  claim once_mended(lengths[..word] + rest, wanted, slips) == wanted[..digit] + rest
+
+  if slips.last() is some(last) {
+    mending_spells_the_digits(
+      lengths,
+      wanted,
+      slips[..slips.size - 1],
+      last.word,
+      last.digit,
+      wanted[last.digit..digit] + rest,
+    )
+  }
+}
