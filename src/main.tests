@@ -1,5 +1,6 @@
 // These tests run the real main on a simulated machine.
-import server/scenarios { CommandResult, run_command }
+import server/scenarios { CommandResult, run_command, write_file }
+import ./poet { Draft, Spelling, Stroke }
 
 fn with_tool(scene: fn()) {
   scenarios.run(
@@ -96,4 +97,94 @@ test "check suggests words for a missing or wrong word, and none for an extra on
     expect run_command("check sqrt:2 draft -w lost")
       == refusal("can't read the word list: \"lost\": no such file or folder")
   })
+}
+
+// A fraction with a small bottom has runs and cycles in its digits, so that readings often tie.
+data Target { top: u16, bottom: u8, is_root: Bool }
+
+fn Target.text(self) -> Text {
+  "{if @is_root { "sqrt:" } else { "" }}{@top}/{Int(@bottom) + 1}"
+}
+
+fn first_lengths(number: Str, count: Int) -> List<Int> {
+  if count == 0 { return [] }
+  poet.lengths_of(run_command("digits {number} -n {count}").stdout)
+}
+
+// The poet's word list has three words of each length from 2 to 8, one of 1 and none of 9 or 10.
+fn listed_words(letters: Int) -> List<Text> {
+  if letters > 8 { return [] }
+  if letters == 1 { return ["w"] }
+  [Spelling.apostrophe, :hyphen, :accent].map(spelling => poet.spell(letters, spelling))
+}
+
+// Checks the line that's below a slip, and takes the first word that it offers, if there is one.
+fn choose_word(offer: Str, letters: Int) -> Text {
+  listed = listed_words(letters)
+  if listed.is_empty() {
+    expect offer == "  the word list has none of that length"
+    return poet.spell(letters, :plain)
+  }
+
+  expect offer.starts_with("  try: ")
+  offered: List<Text> = offer.trim_prefix("  try: ").split_text(", ").map(word => "{word}")
+  expect offered.sorted() == listed.sorted()
+  offered[0]
+}
+
+// Writes a draft, mends it just as the report says, and then goes on with the next word lengths.
+fn write_and_mend(number: Str, strokes: [Stroke]) {
+  write_file("list", List.filled_by(10, at => listed_words(at + 1).join(" ")).join("\n"))
+  var draft = Draft(strokes, first_lengths(number, strokes.size))
+  is_in_step = draft.lengths() == first_lengths(number, draft.lengths().size)
+  checked = run_command("check {number} -w list", input: draft.text())
+  expect checked.exit_code == if is_in_step { 0 } else { 1 }
+
+  lines = checked.stdout.lines()
+  var at = 0, slips = 0
+  while at < lines.size - 2 {
+    draft.follow(lines[at], letters => choose_word(lines[at + 1], letters))
+    at += if lines[at].ends_with("is an extra word") { 1 } else { 2 }
+    slips += 1
+  }
+
+  count = draft.lengths().size
+  wanted = first_lengths(number, count + 5)
+  expect draft.lengths() == wanted[..count]
+  expect slips <= strokes.count(stroke => stroke.care != :right)
+
+  next = "Next word lengths: {wanted[count..].map(letters => "{letters}").join(" ")}"
+  if count == 0 {
+    expect checked.stdout == "The draft has no words yet.\n{next}\n"
+    return
+  }
+
+  spelled = "poem spells {run_command("digits {number} -n {count}").stdout}{next}\n"
+  verdict = match slips {
+    0 => "In step. The"
+    1 => "1 slip. Once mended, the"
+    else => "{slips} slips. Once mended, the"
+  }
+
+  expect "{lines[at..].join("\n")}\n" == "{verdict} {spelled}"
+  expect run_command("check {number}", input: draft.text())
+    == CommandResult { stdout: "In step. The {spelled}" }
+
+  longer = draft.text() + wanted[count..].map(letters => poet.spell(letters, :plain)).join(" ")
+  expect run_command("check {number}", input: longer).exit_code == 0
+}
+
+test "a poet who follows the report ends in step" (target: Target, strokes: [Stroke])
+    with scenarios {
+  with_tool(() => write_and_mend(target.text(), strokes))
+}
+
+test "one mistake anywhere in a poem is at most one slip" (
+  target: Target,
+  mistake: Stroke,
+  place: u8,
+) with scenarios {
+  var strokes = List.filled(16, Stroke { ..mistake, care: :right })
+  strokes[place % 16] = mistake
+  with_tool(() => write_and_mend(target.text(), strokes))
 }
