@@ -23,6 +23,7 @@
 - A letter is any Unicode letter, and an accent adds nothing to a word's length.
 - Where two readings have equally few slips, the one that spells more digits is shown. So a last word
   that fits the following digit is taken to have a word missing before it.
+- The Greek question mark separates words, like the semicolon that it looks like.
 - A word of more than ten letters never fits. It doesn't stand for two digits.
 - A draft with no words has no slips.
 - A word that's listed twice, even in another case, is suggested once, as it was first written.

@@ -41,8 +41,9 @@ fn is_letter(c: Char) -> Bool { unicode.is_letter(c) and not is_apostrophe(c) }
 fn is_apostrophe(c: Char) -> Bool { c is '\'' | '’' | '\u{2bc}' }
 
 // Hyphens, apostrophes and single periods are left out, for "well-worn", "o'er" and "a.m.".
+// U+037E, the Greek question mark, is here because `Word.new` would turn it into a semicolon.
 fn separates_words(c: Char) -> Bool {
-  c.is_space() or c is ',' | ';' | ':' | '!' | '?' | '/' | '…' | '–' | '—' | '―'
+  c.is_space() or c is ',' | ';' | '\u{37e}' | ':' | '!' | '?' | '/' | '…' | '–' | '—' | '―'
 }
 
 fn can_end_word(c: Char) -> Bool {

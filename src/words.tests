@@ -27,6 +27,24 @@ test "splitting loses no letter and adds none" (bytes: List<u8>) {
     == ascii.count(byte => byte is 'a'..='z' | 'A'..='Z')
 }
 
+// A poet copies a suggestion as it's printed, so it has to count the same when it's read again.
+fn reads_back(word: Word) -> Bool {
+  split(word.text) is [again] and again.letters == word.letters
+}
+
+expect counted("sea\u{37e}salt") == "sea=3 salt=4"
+
+test "a word as it's printed is still one word of that length" (chars: List<Char>) {
+  expect split(chars.map(c => "{c}").join("")).all(reads_back)
+}
+
+test "no character in a word changes how it reads once it's printed" {
+  for code in 0..0x3100 {
+    c = Char.of(u32(code)) else panic("surrogates come later")
+    expect split("a{c}b").all(reads_back)
+  }
+}
+
 test "a draft's words know their places, and blank lines count" {
   draft = read_draft("a — b\r\n\r\nc\n")
   expect draft.map(placed => (placed.line, placed.place)) == [(1, 1), (1, 2), (3, 1)]
