@@ -27,3 +27,4 @@
 - A word of more than ten letters never fits. It doesn't stand for two digits.
 - A draft with no words has no slips.
 - A word that's listed twice, even in another case, is suggested once, as it was first written.
+  Spellings with different numbers of letters, such as "Maße" and "Masse", are different words.

@@ -33,12 +33,22 @@ fn describe(slip: Slip, draft: [Placed], checked: Checked) -> Text {
   "line {placed.line}, word {placed.place}: {problem}"
 }
 
+spec fn fits(word: Word, digit: Int) -> Bool {
+  digits.stands_for(words.letter_count(word.text), digit)
+}
+
 // Returns none for an extra word, which only has to be taken out.
 fn suggestions(slip: Slip, draft: [Placed], checked: Checked, source: Suggesting) -> List<Word>? {
+  claim (result is none) == (slip.kind == :extra)
   claim if result is some(found) {
     every word in found {
-      digits.stands_for(words.letter_count(word.text), checked.expansion.digits[slip.digit])
+      source.list.words().has(word) and fits(word, checked.expansion.digits[slip.digit])
     }
+  }
+
+  claim if result is some(found) {
+    found.is_empty()
+      == every word in source.list.words() { not fits(word, checked.expansion.digits[slip.digit]) }
   }
 
   needed = checked.letters_at(slip.digit)

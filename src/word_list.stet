@@ -9,14 +9,32 @@ type Entry { word: Word, spelling: List<Char> }
 
 pub spec fn WordList.words(self) -> [Word] { @entries.map(entry => entry.word) }
 
+// They differ at most in case. Case alone would make "Maße" and "Masse" the same word.
+pub spec fn is_same_word(a: Word, b: Word) -> Bool {
+  a.letters == b.letters and unicode.name_key(a.text) == unicode.name_key(b.text)
+}
+
 // A word that's listed twice, even in another case, is kept as it was first written.
 pub fn WordList.new(listed: [Word]) -> WordList {
   claim every word in result.words() { listed.has(word) }
+  claim every word in listed {
+    any kept in result.words() { is_same_word(kept, word) }
+  }
 
-  var entries = List<Entry>(), seen = Set<Text>()
-  for word in listed {
+  var entries = List<Entry>(), seen = Set<(Text, Size)>()
+  for at, word in listed {
+    invariant every key in seen {
+      any entry in entries {
+        key.0 == unicode.name_key(entry.word.text) and key.1 == entry.word.letters
+      }
+    }
+
+    invariant every done in listed[..at] {
+      any entry in entries { is_same_word(entry.word, done) }
+    }
+
     key = unicode.name_key(word.text)
-    if seen.add(key) { entries.push(Entry { word, spelling: key.char_list() }) }
+    if seen.add((key, word.letters)) { entries.push(Entry { word, spelling: key.char_list() }) }
   }
 
   WordList { entries }

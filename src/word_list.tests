@@ -9,6 +9,9 @@ expect offered("moon sea salt", 4, none) == "moon salt"
 expect offered("moon sea salt", 4, none, limit: 1) == "moon"
 expect offered("moon sea salt", 5, none) == ""
 expect offered("Moon, moon, MOON", 4, none) == "Moon"
+expect offered("Maße Masse", 4, none) == "Maße"
+expect offered("Maße Masse", 5, none) == "Masse"
+expect offered("\u{fb01}ne fine", 4, none) == "fine"
 expect offered("don't o'er well-worn café", 4, none) == "don't café"
 expect offered("moon rain stir Star", 4, "STARS") == "Star stir rain moon"
 
