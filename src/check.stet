@@ -2,8 +2,9 @@
 part proofs/check
 
 import ./align { Alignment, Slip, explains }
-import ./digits { Expansion, letters_for, stands_for }
+import ./digits { Expansion, lengths_for, letters_for, stands_for }
 import ./number { Number }
+import ./pattern
 import ./words { Placed }
 
 // How many digits past the draft's end are worked out, to tell the poet what comes next.
@@ -16,16 +17,11 @@ pub spec fn lengths_in(draft: [Placed]) -> [Size] {
   draft.map(placed => words.letter_count(placed.word.text))
 }
 
-// The word lengths that some digits ask for.
-pub spec fn lengths_for(expansion: Expansion) -> [Size] {
-  expansion.digits.map(digit => letters_for(digit))
-}
-
 // Apart from the alignment's slips, the whole draft spells the expansion's first digits.
 pub spec fn accounts_for(alignment: Alignment, draft: [Placed], expansion: Expansion) -> Bool {
   explains(
     lengths_in(draft),
-    lengths_for(expansion),
+    lengths_for(expansion.digits),
     alignment.slips,
     draft.size,
     alignment.digits_spelled,
@@ -34,7 +30,11 @@ pub spec fn accounts_for(alignment: Alignment, draft: [Placed], expansion: Expan
 
 // The draft's word lengths, once the poet has mended every slip.
 pub spec fn mended_lengths(draft: [Placed], checked: Checked) -> [Size] {
-  align.once_mended(lengths_in(draft), lengths_for(checked.expansion), checked.alignment.slips)
+  align.once_mended(
+    lengths_in(draft),
+    lengths_for(checked.expansion.digits),
+    checked.alignment.slips,
+  )
 }
 
 // It has fewer slips, or else as many and spells at least as many digits.
@@ -52,10 +52,10 @@ pub fn check(draft: [Placed], number: Number) -> Checked {
 
   claim accounts_for(result.alignment, draft, result.expansion)
   claim mended_lengths(draft, result)
-      == lengths_for(result.expansion)[..result.alignment.digits_spelled] by {
+      == lengths_for(result.expansion.digits)[..result.alignment.digits_spelled] by {
     align.mending_spells_the_digits(
       lengths_in(draft),
-      lengths_for(result.expansion),
+      lengths_for(result.expansion.digits),
       result.alignment.slips,
       draft.size,
       result.alignment.digits_spelled,
@@ -76,7 +76,7 @@ pub fn check(draft: [Placed], number: Number) -> Checked {
   expansion = digits.expand(number, align.digits_needed(draft.size) + lookahead)
   lengths = draft.map(placed => placed.word.letters)
   wanted = expansion.digits.map(digit => letters_for(digit))
-  prove lengths == lengths_in(draft) and wanted == lengths_for(expansion)
+  prove lengths == lengths_in(draft) and wanted == lengths_for(expansion.digits)
   Checked { expansion, alignment: align.align(lengths, wanted) }
 }
 
@@ -90,6 +90,21 @@ pub proof fn mended_poem_passes(draft: [Placed], poem: [Placed], number: Number)
     if lengths_in(poem) == mended_lengths(draft, first) {
       same_lengths(number, first.expansion, second.expansion, poem.size)
     }
+  }
+}
+
+// A poem with a word for each blank of the pattern passes just when every word fills its blank.
+pub proof fn pattern_agrees_with_check(poem: [Placed], number: Number, per_line: Int) {
+  require per_line >= 1
+
+  claim if digits.expand(number, poem.size) returns expansion
+      and pattern.draw(expansion.digits, per_line) returns page
+      and check(poem, number) returns checked {
+    checked.alignment.slips.is_empty() == (lengths_in(poem) == pattern.blanks_in(page))
+  }
+
+  if digits.expand(number, poem.size) returns expansion and check(poem, number) returns checked {
+    same_lengths(number, expansion, checked.expansion, poem.size)
   }
 }
 

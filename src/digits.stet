@@ -19,6 +19,9 @@ pub spec fn stands_for(letters: Int, digit: Int) -> Bool {
   1 <= letters <= 10 and letters % 10 == digit
 }
 
+// The word lengths that some digits ask for.
+pub spec fn lengths_for(digits: [Digit]) -> [Size] { digits.map(digit => letters_for(digit)) }
+
 pub data Expansion {
   before_point: Size,  // This is 0 for a number below 1, and may be more than `digits` holds.
   digits: List<Digit>,

@@ -66,17 +66,6 @@ test "a draft that can't be read is refused" with scenarios {
   })
 }
 
-test "the pattern, filled in with letters, passes the check" (top: u16, bottom: u8, is_root: Bool)
-    with scenarios {
-  text = "{if is_root { "sqrt:" } else { "" }}{top}/{Int(bottom) + 1}"
-  with_tool(() => {
-    poem = run_command("pattern {text}").stdout.replace("_", "a")
-    spelled = run_command("digits {text}").stdout
-    expect run_command("check {text}", input: poem).stdout
-      .starts_with("In step. The poem spells {spelled}")
-  })
-}
-
 test "check suggests words for a missing or wrong word, and none for an extra one" with scenarios {
   with_tool(() => {
     draft = "knew a sparrow\nin a tin of gold's hollow\nof tin crate"
@@ -187,4 +176,39 @@ test "one mistake anywhere in a poem is at most one slip" (
   var strokes = List.filled(16, Stroke { ..mistake, care: :right })
   strokes[place % 16] = mistake
   with_tool(() => write_and_mend(target.text(), strokes))
+}
+
+type Amount = Int where 1 <= it <= 70
+
+// Either option may be left out.
+test "the pattern, filled in with letters, passes the check" (
+  target: Target,
+  count: Amount?,
+  per_line: Amount?,
+) with scenarios {
+  number = target.text()
+  count_option = count.map(n => " -n {n}") else ""
+  width_option = per_line.map(n => " --per-line {n}") else ""
+  with_tool(() => {
+    page = run_command("pattern {number}{count_option}{width_option}").stdout
+    spelled = run_command("digits {number}{count_option}").stdout
+    expect run_command("check {number}", input: page.replace("_", "a")).stdout
+      .starts_with("In step. The poem spells {spelled}")
+
+    // Every row but the last is full, and each digit is below the start of its blank.
+    lines = page.lines()
+    rows = poet.lengths_of(spelled).chunks(per_line else 6).map(row => copy row)
+    expect rows.sum(row => row.size) == (count else 30)
+    expect lines.size == 3 * rows.size - 1
+    for at, row in rows {
+      blanks = lines[3 * at]
+      labels = lines[3 * at + 1]
+      expect blanks.split(' ').map(blank => Int(blank.size)) == row
+      expect poet.lengths_of(labels) == row
+      for column in 0..blanks.size {
+        starts_blank = column == 0 or blanks[column - 1] == ' '
+        expect starts_blank == (labels.get(column) is some('0'..='9'))
+      }
+    }
+  })
 }

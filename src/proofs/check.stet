@@ -6,7 +6,7 @@ proof fn same_lengths(number: Number, a: Expansion, b: Expansion, count: Int) {
   require digits.is_exact(a, number), digits.is_exact(b, number)
   require 0 <= count <= min(a.digits.size, b.digits.size)
 
-  claim lengths_for(a)[..count] == lengths_for(b)[..count]
+  claim lengths_for(a.digits)[..count] == lengths_for(b.digits)[..count]
 
   if a.digits.size <= b.digits.size {
     digits.longer_keeps_earlier_digits(number, a, b)
@@ -28,8 +28,8 @@ proof fn needs_no_more_digits(draft: [Placed], number: Number, own: Expansion, o
     same_lengths(number, own, other.expansion, spelled)
     later_digits_are_ignored(
       lengths_in(draft),
-      lengths_for(other.expansion),
-      lengths_for(own),
+      lengths_for(other.expansion.digits),
+      lengths_for(own.digits),
       other.alignment.slips,
       draft.size,
       spelled,
