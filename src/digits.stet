@@ -179,10 +179,25 @@ fn root_digits(numerator: Nat, divisor: Nat, count: Int) -> List<Digit> {
   digits
 }
 
+// The digits that a reader finds in a text.
+pub spec fn digits_in(text: [u8]) -> [Int] {
+  text.filter(byte => byte.is_digit()).map(byte => Int(byte) - 48)
+}
+
 // If the digits stop short of the point, "…" says so, since 44 would misstate 4461.
 pub fn Expansion.text(self) -> Text {
+  claim digits_in(result) == @digits
+  claim result.find('.') == if @before_point < @digits.size { some(@before_point) } else { none }
+
   var text = ""
   for at, digit in @digits {
+    invariant digits_in(text) == @digits[..at]
+    invariant if at <= @before_point {
+      text.size == at and not text.has('.')
+    } else {
+      text.find('.') == @before_point
+    }
+
     if at == @before_point { text.push('.') }
     text.add_int(digit)
   }
