@@ -61,12 +61,31 @@ fn read_text(path: Path?, name: Str) -> Text {
 }
 
 fn print(text: Str) {
+  claim if succeeds { io.printed() == text.bytes }
+
   io.with_stdout(add => add(text)) catch e {
     fail Failure { message: "the output is incomplete: {e}" }
   }
 }
 
 fn run_check(target: Number, file: Path?, options: CheckOptions) -> u8 {
+  // The draft that's checked is the one that was read.
+  claim before check.check(draft, against) {
+    against == target and any read_text(path, _) returned text {
+      identical(path, file) and draft == words.read_draft(text)
+    }
+  }
+
+  // The exit code and the report both come from that check, and nothing else is printed.
+  claim if succeeds {
+    any check.check(draft, _) returned checked {
+      result == (if checked.alignment.slips.is_empty() { 0 } else { 1 })
+        and any report.write(shown, reported, _) returned page {
+          shown == draft and reported == checked and io.printed() == page.bytes
+        }
+    }
+  }
+
   var suggesting: report.Suggesting? = none
   if options.words is some(list_file) {
     list = WordList.new(words.split(read_text(list_file.path(), "the word list")))
@@ -80,6 +99,22 @@ fn run_check(target: Number, file: Path?, options: CheckOptions) -> u8 {
 }
 
 fn run(command: Command) -> u8 {
+  claim if succeeds and command is :digits(text, options) {
+    io.printed() == "{digits.expand(number.parse(text), options.count).text()}\n".bytes
+  }
+
+  claim if succeeds and command is :pattern(text, options) {
+    io.printed() is some(page)
+      and pattern.blanks_in(page)
+        == digits.lengths_for(digits.expand(number.parse(text), options.count).digits)
+  }
+
+  claim if succeeds and command is :check(text, file, _) {
+    any run_check(target, path, _) returned code {
+      target == number.parse(text) and identical(path, file?.path()) and result == code
+    }
+  }
+
   match command {
     :digits(text, options) => {
       expansion = digits.expand(read_number(text), options.count)

@@ -14,10 +14,28 @@ pub fn Word.new(typed: Str) -> Word {
 // A word of a draft. `line` and its `place` on that line both count from 1.
 pub data Placed { word: Word, line: Int, place: Int }
 
+spec fn is_placed_in(placed: Placed, text: Str) -> Bool {
+  text.lines().get(placed.line - 1) is some(line)
+    and split(line).get(placed.place - 1) == placed.word
+}
+
 pub fn read_draft(text: Str) -> List<Placed> {
+  claim result.map(placed => placed.word) == text.lines().flat_map(line => split(line))
+  claim every placed in result { is_placed_in(placed, text) }
+
   var draft = List<Placed>()
   for line_index, line in text.lines() {
+    // The prover can do without these invariants, but takes several seconds more.
+    invariant draft.map(placed => placed.word)
+      == text.lines()[..line_index].flat_map(done => split(done))
+    invariant every placed in draft { is_placed_in(placed, text) }
+
+    spec earlier = draft.map(placed => placed.word)
     for word_index, word in split(line) {
+      // The same, within a line.
+      invariant draft.map(placed => placed.word) == earlier + split(line)[..word_index]
+      invariant every placed in draft { is_placed_in(placed, text) }
+
       draft.push(Placed { word, line: line_index + 1, place: word_index + 1 })
     }
   }
