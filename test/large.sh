@@ -26,6 +26,24 @@ expect_check one_missing 1 '1 slip\.'
 awk 'NR % 100 != 50' poem > many_missing
 expect_check many_missing 1 '100 slips\.'
 
+# Mends a draft with one word on each line, as the last report says, and expects the whole poem back.
+expect_mended() {
+  awk 'function word(letters) { return substr("aaaaaaaaaa", 1, letters) }
+    NR == FNR && /is missing before/ { before[$2 + 0] = before[$2 + 0] word($8) "\n" }
+    NR == FNR && /but needs/ { instead[$2 + 0] = word($NF) "\n" }
+    NR == FNR && /is an extra word/ { instead[$2 + 0] = "" }
+    NR > FNR { printf "%s%s", before[FNR], (FNR in instead) ? instead[FNR] : $0 "\n" }' out "$1" |
+    cmp - poem || { echo "$1: following the report didn't mend it"; exit 1; }
+}
+
+expect_mended many_missing
+
+# A hundred slips of each kind.
+awk 'NR % 100 == 10 { next } NR % 100 == 40 { print "unpronounceable" }
+  { print (NR % 100 == 70 ? "unpronounceable" : $0) }' poem > mixed
+expect_check mixed 1 '300 slips\.'
+expect_mended mixed
+
 # The alignment's worst case, where no word fits any digit.
 head -n 3000 poem | sed 's/.*/unpronounceable/' > none_fit
 expect_check none_fit 1 '3,000 slips\.'

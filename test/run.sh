@@ -32,3 +32,10 @@ printf 'moon\nspar\n' > words
 expect_exit 1 "$PROGRAM" check sqrt:2 --words words < draft
 expect_text out '"sparrow" has 7 letters, but needs 4'
 expect_text out 'try: spar, moon'
+
+# A report that was lost mustn't look like a pass.
+if [ -w /dev/full ]; then
+  printf 'I knew a bird\n' > draft
+  expect_exit 2 sh -c '"$PROGRAM" check sqrt:2 draft > /dev/full'
+  expect_text err 'the output is incomplete'
+fi
