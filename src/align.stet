@@ -64,7 +64,7 @@ pub spec fn once_mended(lengths: [Size], wanted: [Size], slips: [Slip]) -> [Size
 
 // How far the draft can be read with this many slips. A reading's offset is its digit's position
 // minus its word's, and `words` has the furthest word for each offset from -slips to slips.
-type Frontier { slips: Size, words: List<Int> }
+type Frontier { slips: Size, words: List<Size> }
 
 // At worst every word is a slip, so no more words than that can be missing.
 pub fn digits_needed(word_count: Size) -> Int { 2 * word_count }
@@ -96,6 +96,8 @@ pub fn align(lengths: [Size], wanted: [Size]) -> Alignment {
   loop {
     invariant is_frontier(lengths, wanted, frontier)
     invariant is_unfinished(lengths, wanted, frontier.slips)
+    invariant frontier.slips <= lengths.size
+    decreases lengths.size - frontier.slips
 
     if frontier.words.find_last_where(word => word == lengths.size) is some(at) {
       offset = at - frontier.slips
@@ -105,6 +107,7 @@ pub fn align(lengths: [Size], wanted: [Size]) -> Alignment {
       return Alignment { slips, digits_spelled: lengths.size + offset }
     }
 
+    proof slips_make_progress(lengths, wanted, frontier.slips)
     frontier = frontier.next(lengths, wanted)
   }
 }
@@ -124,7 +127,9 @@ pub proof fn one_missing_word_is_one_slip(lengths: [Size], wanted: [Size], gap: 
 }
 
 // Reads on from a word for as long as the draft stays in step, and returns where that ends.
-fn read_on(lengths: [Size], wanted: [Size], from: Int, offset: Int) -> Int {
+fn read_on(lengths: [Size], wanted: [Size], from: Int, offset: Int) -> Size {
+  proved require 0 <= from <= lengths.size, 0 <= from + offset, lengths.size + offset <= wanted.size
+
   claim result == run_end(lengths, wanted, from, offset)
 
   var word = from
@@ -135,12 +140,13 @@ fn read_on(lengths: [Size], wanted: [Size], from: Int, offset: Int) -> Int {
 
 // The frontier for one more slip.
 fn Frontier.next(self, lengths: [Size], wanted: [Size]) -> Frontier {
-  proved require is_frontier(lengths, wanted, self)
+  proved require is_frontier(lengths, wanted, self), has_room(lengths, wanted, @slips + 1)
 
   claim result.slips == @slips + 1 and is_frontier(lengths, wanted, result)
 
+  proof slips_make_progress(lengths, wanted, @slips)
   slips = @slips + 1
-  var words = List<Int>()
+  var words = List<Size>()
   for at in 0..2 * slips + 1 {
     invariant words.size == at
 
@@ -153,6 +159,8 @@ fn Frontier.next(self, lengths: [Size], wanted: [Size]) -> Frontier {
 
 // The kind of slip that gets furthest into the draft, of those that lead to this offset.
 fn Frontier.best_slip(self, offset: Int) -> Kind {
+  proved require offset.abs() <= @slips + 1
+
   wrong_length = @word_after(:wrong_length, offset)
   missing = @word_after(:missing, offset)
   extra = @word_after(:extra, offset)
@@ -162,11 +170,17 @@ fn Frontier.best_slip(self, offset: Int) -> Kind {
 
 // Returns -1 at the frontier's edges, where this kind of slip has no reading to start from.
 fn Frontier.word_after(self, kind: Kind, offset: Int) -> Int {
+  proved require offset.abs() <= @slips + 1
+
   word = @words.get(@slips + offset_before(kind, offset)) else return -1
   word + kind.words
 }
 
-fn offset_before(kind: Kind, offset: Int) -> Int { offset + kind.words - kind.digits }
+fn offset_before(kind: Kind, offset: Int) -> Int {
+  proved require Int.min_value() < offset < Int.max_value()
+
+  offset + kind.words - kind.digits
+}
 
 // Returns the `count` slips that lead from `start` to this offset. Keeping every frontier for this
 // would take gigabytes if a long draft were far out of step, so they're worked out again by halves.
@@ -177,13 +191,14 @@ fn trace_back(
   count: Size,
   offset: Int,
 ) -> List<Slip> {
-  proved require is_frontier(lengths, wanted, start)
+  proved require is_frontier(lengths, wanted, start), has_room(lengths, wanted, start.slips + count)
   proved require -(start.slips + count) <= offset <= start.slips + count
 
   claim result.size == count
   claim is_path(lengths, wanted, result, start.slips, offset)
 
   if count == 0 { return [] }
+  proof slips_make_progress(lengths, wanted, start.slips + count - 1)
   if count == 1 {
     kind = start.best_slip(offset)
     word = start.word_after(kind, offset) - kind.words

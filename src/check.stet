@@ -43,9 +43,21 @@ pub spec fn is_as_good(chosen: Alignment, other: Alignment) -> Bool {
     or (chosen.slips.size == other.slips.size and chosen.digits_spelled >= other.digits_spelled)
 }
 
+// The slip points at a word of the draft, and at a digit that has been worked out.
+pub spec fn is_inside(slip: Slip, draft: [Placed], checked: Checked) -> Bool {
+  slip.word < draft.size and slip.digit < checked.expansion.digits.size
+}
+
+// All that a report looks up is there.
+pub spec fn is_reportable(checked: Checked, draft: [Placed]) -> Bool {
+  checked.expansion.digits.size >= checked.alignment.digits_spelled + lookahead
+    and every slip in checked.alignment.slips { is_inside(slip, draft, checked) }
+}
+
 pub fn check(draft: [Placed], number: Number) -> Checked {
   claim digits.is_exact(result.expansion, number)
-  claim result.expansion.digits.size >= result.alignment.digits_spelled + lookahead
+  claim is_reportable(result, draft)
+  claim terminates
   claim result.alignment.slips.is_empty() == every at, placed in draft {
     stands_for(words.letter_count(placed.word.text), result.expansion.digits[at])
   }
@@ -140,4 +152,8 @@ pub proof fn one_missing_word_is_one_slip(
 }
 
 // The length of the word that stands for the digit at this position.
-pub fn Checked.letters_at(self, digit: Size) -> Size { letters_for(@expansion.digits[digit]) }
+pub fn Checked.letters_at(self, digit: Size) -> Size {
+  proved require digit < @expansion.digits.size
+
+  letters_for(@expansion.digits[digit])
+}

@@ -22,8 +22,10 @@ pub spec fn stands_for(letters: Int, digit: Int) -> Bool {
 // The word lengths that some digits ask for.
 pub spec fn lengths_for(digits: [Digit]) -> [Size] { digits.map(digit => letters_for(digit)) }
 
+pub type Places = Int where it >= 0
+
 pub data Expansion {
-  before_point: Size,  // This is 0 for a number below 1, and may be more than `digits` holds.
+  before_point: Places,  // This is 0 for a number below 1, and may be more than `digits` holds.
   digits: List<Digit>,
 }
 
@@ -97,6 +99,8 @@ pub fn expand(number: Number, count: Int) -> Expansion {
   var divisor = number.denominator, before_point = 0
   while number.numerator.compare(divisor) >= 0 {
     invariant before_point >= 0 and divisor.value() == shifted(number, before_point)
+    invariant divisor.value() > 0
+    decreases max(number.numerator.value() + 1 - divisor.value(), 0)
 
     divisor = divisor.mul(place)
     before_point += 1
@@ -130,6 +134,7 @@ fn fraction_digits(numerator: Nat, divisor: Nat, count: Int) -> List<Digit> {
     while remainder.checked_sub(divisor) is some(rest) {
       invariant (10 * value_of(digits) + digit) * divisor.value() + remainder.value()
         == numerator.value() * power(10, done + 1)
+      decreases remainder.value()
 
       remainder = rest
       digit += 1
@@ -166,6 +171,7 @@ fn root_digits(numerator: Nat, divisor: Nat, count: Int) -> List<Digit> {
       invariant doubled.value() == 2 * (10 * value_of(digits) + digit) * divisor.value()
       invariant raised(10 * value_of(digits) + digit, true) * divisor.value() + remainder.value()
         == numerator.value() * power(100, done + 1)
+      decreases remainder.value()
 
       step = doubled.add(divisor)
       remainder = remainder.checked_sub(step) else break

@@ -29,6 +29,7 @@ pub spec fn is_written_as(number: Number, text: Str) -> Bool {
 
 pub fn parse(text: Str) -> Number {
   claim if succeeds { is_written_as(result, text) }
+  claim terminates
 
   (top, bottom) = text.trim_prefix("sqrt:").cut('/')
   prove text.bytes.cut('/').0

@@ -21,6 +21,7 @@ pub fn draw(digits: [Digit], per_line: Int) -> Text {
   require per_line >= 1
 
   claim blanks_in(result) == lengths_for(digits)
+  claim terminates
 
   lines = digits.chunks(per_line).list()
   rows = lines.map(row)

@@ -9,6 +9,10 @@ import ./words { Placed, Word }
 pub data Suggesting { list: WordList, limit: Int } where limit >= 1
 
 pub fn write(draft: [Placed], checked: Checked, suggesting: Suggesting?) -> Text {
+  proved require check.is_reportable(checked, draft)
+
+  claim terminates
+
   var report = ""
   for slip in checked.alignment.slips {
     report.add("{describe(slip, draft, checked)}\n")
@@ -21,6 +25,8 @@ pub fn write(draft: [Placed], checked: Checked, suggesting: Suggesting?) -> Text
 }
 
 fn describe(slip: Slip, draft: [Placed], checked: Checked) -> Text {
+  proved require check.is_inside(slip, draft, checked)
+
   placed = draft[slip.word]
   word = placed.word
   needed = checked.letters_at(slip.digit)
@@ -39,6 +45,8 @@ spec fn fits(word: Word, digit: Int) -> Bool {
 
 // Returns none for an extra word, which only has to be taken out.
 fn suggestions(slip: Slip, draft: [Placed], checked: Checked, source: Suggesting) -> List<Word>? {
+  proved require check.is_inside(slip, draft, checked)
+
   claim (result is none) == (slip.kind == :extra)
   claim if result is some(found) {
     every word in found {
@@ -68,6 +76,8 @@ fn offer(found: [Word]) -> Text {
 fn letters(count: Int) -> Text { count.with_noun("letter", "letters") }
 
 fn verdict(checked: Checked) -> Text {
+  proved require checked.alignment.digits_spelled <= checked.expansion.digits.size
+
   slip_count = checked.alignment.slips.size
   count = checked.alignment.digits_spelled
   if count == 0 { return "The draft has no words yet." }
@@ -79,6 +89,8 @@ fn verdict(checked: Checked) -> Text {
 }
 
 fn coming_next(checked: Checked) -> Text {
+  proved require checked.alignment.digits_spelled + lookahead <= checked.expansion.digits.size
+
   start = checked.alignment.digits_spelled
   lengths = List.filled_by(lookahead, ahead => "{checked.letters_at(start + ahead)}")
   "Next word lengths: {lengths.join(" ")}"

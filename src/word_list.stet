@@ -21,6 +21,8 @@ pub fn WordList.new(listed: [Word]) -> WordList {
     any kept in result.words() { is_same_word(kept, word) }
   }
 
+  claim terminates
+
   var entries = List<Entry>(), seen = Set<(Text, Size)>()
   for at, word in listed {
     invariant every key in seen {

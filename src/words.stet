@@ -22,6 +22,7 @@ spec fn is_placed_in(placed: Placed, text: Str) -> Bool {
 pub fn read_draft(text: Str) -> List<Placed> {
   claim result.map(placed => placed.word) == text.lines().flat_map(line => split(line))
   claim every placed in result { is_placed_in(placed, text) }
+  claim terminates
 
   var draft = List<Placed>()
   for line_index, line in text.lines() {

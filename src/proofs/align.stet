@@ -13,7 +13,7 @@ spec fn run_end(lengths: [Size], wanted: [Size], word: Int, offset: Int) -> Int 
 
 // What a frontier holds for an offset. Outside the frontier it's -2, so that no slip starts there.
 spec fn reach(lengths: [Size], wanted: [Size], slips: Int, offset: Int) -> Int {
-  claim if -slips <= offset <= slips { result >= 0 } else { result == -2 }
+  claim if -slips <= offset <= slips { result >= 0 and result + offset >= 0 } else { result == -2 }
   decreases slips
 
   if not (-slips <= offset <= slips) { return -2 }
@@ -36,6 +36,11 @@ spec fn is_unfinished(lengths: [Size], wanted: [Size], slips: Int) -> Bool {
   every fewer in 0..slips {
     every offset in -fewer..=fewer { reach(lengths, wanted, fewer, offset) < lengths.size }
   }
+}
+
+// This many slips can be tried without reading past the draft or the digits.
+spec fn has_room(lengths: [Size], wanted: [Size], slips: Int) -> Bool {
+  wanted.size >= 2 * lengths.size and is_unfinished(lengths, wanted, slips)
 }
 
 // The slip starts on the frontier for `before` slips, and leads to this offset on the next.
