@@ -102,7 +102,6 @@ pub fn align(lengths: [Size], wanted: [Size]) -> Alignment {
     if frontier.words.find_last_where(word => word == lengths.size) is some(at) {
       offset = at - frontier.slips
       slips = trace_back(lengths, wanted, start, frontier.slips, offset)
-      proof slips_make_progress(lengths, wanted, max(frontier.slips - 1, 0))
       proof path_explains(lengths, wanted, slips, offset)
       return Alignment { slips, digits_spelled: lengths.size + offset }
     }
@@ -198,7 +197,6 @@ fn trace_back(
   claim is_path(lengths, wanted, result, start.slips, offset)
 
   if count == 0 { return [] }
-  proof slips_make_progress(lengths, wanted, start.slips + count - 1)
   if count == 1 {
     kind = start.best_slip(offset)
     word = start.word_after(kind, offset) - kind.words

@@ -144,8 +144,6 @@ pub proof fn one_missing_word_is_one_slip(
 
       prove accounts_for(dropped, draft, whole.expansion)
       other = Checked { expansion: whole.expansion, alignment: dropped }
-      prove digits.is_exact(other.expansion, number)
-        and accounts_for(other.alignment, draft, other.expansion)
       prove is_as_good(short.alignment, other.alignment)
     }
   }

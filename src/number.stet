@@ -34,7 +34,6 @@ pub fn parse(text: Str) -> Number {
   (top, bottom) = text.trim_prefix("sqrt:").cut('/')
   prove text.bytes.cut('/').0
     == if text.starts_with("sqrt:") { "sqrt:".bytes + top.bytes } else { top.bytes }
-  prove value_in(text.bytes.cut('/').0) == value_in(top)
   numerator = parse_whole(top)
   denominator = parse_whole(bottom else "1")
   if denominator.is_zero() { fail Problem.zero_denominator }

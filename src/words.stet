@@ -29,11 +29,10 @@ pub fn read_draft(text: Str) -> List<Placed> {
     // The prover can do without these invariants, but takes several seconds more.
     invariant draft.map(placed => placed.word)
       == text.lines()[..line_index].flat_map(done => split(done))
-    invariant every placed in draft { is_placed_in(placed, text) }
 
     spec earlier = draft.map(placed => placed.word)
     for word_index, word in split(line) {
-      // The same, within a line.
+      // And within a line.
       invariant draft.map(placed => placed.word) == earlier + split(line)[..word_index]
       invariant every placed in draft { is_placed_in(placed, text) }
 

@@ -6,8 +6,5 @@ proof fn dashes_are_not_digits(text: [u8]) {
     == text.filter(byte => byte.is_digit())
   decreases text.size
 
-  if text.find_bytes("-") is some(at) {
-    dashes_are_not_digits(text[at + 1..])
-    prove text == text[..at] + ['-'] + text[at + 1..]
-  }
+  if text.find_bytes("-") is some(at) { dashes_are_not_digits(text[at + 1..]) }
 }
