@@ -23,6 +23,8 @@
 - A letter is any Unicode letter, and an accent adds nothing to a word's length.
 - Where two readings have equally few slips, the one that spells more digits is shown. So a last word
   that fits the following digit is taken to have a word missing before it.
+- A slip's line and word number are those of the draft as it was checked, before any mending. Words
+  that are missing at one place are listed in the order that they go in.
 - The Greek question mark separates words, like the semicolon that it looks like.
 - A word of more than ten letters never fits. It doesn't stand for two digits.
 - A draft with no words has no slips.

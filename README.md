@@ -44,20 +44,39 @@ and one of 100,000 words in about ten. A draft that's mostly slips is slower: ab
 
 ## What's proved
 
-These hold for every input, whenever the program gives an answer.
+These hold for every input, whenever the program gives an answer. The proofs take the split of a line
+into words, and which characters are letters, as given.
 
-- The digits of a fraction or a root are exact and cut off, never rounded. Asking for more changes
-  none of the earlier ones.
-- A draft has no slips just when each word has its digit's length, with ten letters for 0.
-- Apart from the slips that are found, the draft spells the digits. No smaller set of slips would
-  account for it, however far along the digits it went.
-- Taking one word out of a poem that's in step gives one slip, a missing word, unless what's left
-  is still in step.
-- Every suggested word is from the list, and has the number of letters that its digit needs.
+- **Digits.** A number that's accepted is made of the digits that you typed. The digits of its
+  fraction or root are exact and cut off, never rounded, and asking for more changes none of the
+  earlier ones. `digits` prints just those digits, with the point in its place.
+- **Passing.** A draft has no slips just when each word has its digit's length, with ten letters for
+  0. Every word of every line is checked, in order, and is given its own line and place.
+- **Mending.** If you mend the slips that are found, with any words of the right lengths, the poem
+  passes. No smaller set of slips would account for the draft, however far along the digits it went.
+- **One missing word.** Taking one word out of a poem that passes gives one slip, a missing word,
+  unless what's left still passes.
+- **The report.** `check` prints the report for the text that it read and the number that you gave,
+  and its exit code is 0 just when there are no slips. The proof stops at the report's wording.
+- **Suggestions.** Each word that's picked for a slip is from the list, and has the number of letters
+  that its digit needs. A missing or wrong word gets none only if no listed word has that many.
+- **The pattern.** The blanks that `pattern` prints have the digits' lengths, for any count and line
+  width. A poem with a word for each blank passes just when every word is as long as its blank.
+
+It's also proved that working out the digits, the slips and the text to print always comes to an end,
+and that no index in this program's own code is out of range, and no sum overflows.
 
 ## What's only tested
 
-Reading the number from the command line, splitting text into words, which characters count as
-letters, the order of suggestions, the blank pattern, and the printed text and exit codes. That the
-program always finishes without a crash isn't proved either: its indexes and sums are checked at run
-time.
+- The wording of the report, so that it names each slip that was found, with the right place, lengths
+  and suggestions. A test writes random drafts, mends them from the printed report alone, and expects
+  them to pass. A script does the same for 10,000 words and 300 slips.
+- Splitting text into words, which characters count as letters, and the order of suggestions.
+- Which numbers and dates are accepted, and the "…" after digits that stop short of the point.
+- The pattern's line breaks, and the digits below its blanks.
+- Reading the options and the files, error messages, and `main`, which hands the command to the
+  proved code and exits with its code.
+- The examples above, which a test reads from this page and runs on the files in demo/.
+
+Counts that go up by one, and Stet's libraries, keep their checks at run time. Nothing is proved about
+time or memory.
