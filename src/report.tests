@@ -34,3 +34,12 @@ test "only a word of ten letters stands for 0" {
 test "a word of eleven letters isn't a 1" {
   expect reported("111", "A wanderingly I").contains("has 11 letters, but needs 1\n")
 }
+
+test "two short words don't pass for one long one" {
+  gap = each(".", ".”“", "⸺", "，")
+  expect reported("sqrt:2", "I knew a sea{gap}I").contains("Once mended")
+}
+
+test "a sentence may start straight after a period" {
+  expect reported(pi, "How I want a drink.Alcoholic of course").starts_with("In step.")
+}
