@@ -2,6 +2,19 @@ fn counted(text: Str) -> Text {
   split(text).map(word => "{word.text}={word.letters}").join(" ")
 }
 
+fn lengths(text: Str) -> List<Size> { split(text).map(word => word.letters) }
+
+// Every character with this Unicode property.
+fn chars_with(property: Str) -> List<Char> {
+  ranges = unicode.property_ranges(property) else panic("no property is called {property}")
+  var chars = List<Char>()
+  for range in ranges.chunks(2) {
+    for code in range[0]..=range[1] { chars.push(Char.of(u32(code)) else continue) }
+  }
+
+  chars
+}
+
 expect counted("How I want a drink,") == "How=3 I=1 want=4 a=1 drink=5"
 expect counted("“Don’t,” (she) 'tis well-worn a.m.") == "Don’t=4 she=3 'tis=3 well-worn=8 a.m=2"
 expect counted("o\u{2bc}er") == "o\u{2bc}er=3"
@@ -12,6 +25,44 @@ expect counted("") == ""
 test "these separate words, even with no space" {
   gap = each(" ", "\t", "\u{a0}", "\r\n", ",", ";", ":", "!", "?", "/", "…", "...", "–", "—", "--")
   expect counted("sea{gap}salt") == "sea=3 salt=4"
+}
+
+fn joins_words(c: Char) -> Bool { lengths("sea{c}salt") != [3, 4] }
+
+test "whatever ends a clause, in any script, separates words" {
+  expect chars_with("Terminal_Punctuation").filter(joins_words) == []
+  expect "¿¡".char_list().filter(joins_words) == []
+}
+
+test "every dash separates words, unless it's a hyphen" {
+  hyphens = "-֊־᐀᠆‐‑⸗⸚⹀⹝゠﹣－\u{10d6e}\u{10ead}"
+  expect chars_with("Dash_Punctuation").filter(joins_words) == hyphens.char_list()
+}
+
+test "a wide, small or upright form of a separator is one too" {
+  forms = chars_with("Punctuation").filter(c => {
+    plain = unicode.nfkc("sea{c}salt")
+
+    // An overline isn't a form of a space, though its plain form is an accent on one.
+    lengths(plain) == [3, 4] and not plain.has(' ')
+  })
+
+  expect forms.filter(joins_words) == []
+}
+
+test "a period needs no space after it, unless it has a single letter on each side" {
+  before = each(1..=3)
+  after = each(1..=3)
+  closing = each("", "”", ")")
+  opening = each("", "“", "(")
+  is_abbreviation = before == 1 and after == 1 and closing == "" and opening == ""
+  expected: List<Size> = if is_abbreviation { [2] } else { [before, after] }
+  expect lengths("{"a".repeat(before)}.{closing}{opening}{"B".repeat(after)}") == expected
+}
+
+test "an abbreviation is one word, with any ending" {
+  expect counted("U.S.A. U.S.-made Jr.’s a.m.Rain") == "U.S.A=3 U.S.-made=6 Jr.’s=3 a.m=2 Rain=4"
+  expect counted("sea.’Tis") == "sea=3 ’Tis=3"
 }
 
 test "an accented letter is one letter, however it was typed" {
