@@ -25,7 +25,9 @@
   that fits the following digit is taken to have a word missing before it.
 - A slip's line and word number are those of the draft as it was checked, before any mending. Words
   that are missing at one place are listed in the order that they go in.
-- The Greek question mark separates words, like the semicolon that it looks like.
+- Other scripts' commas, full stops and question marks separate words too.
+- A period is inside a word only between single letters, before a hyphen, or before an apostrophe and
+  one letter. So "a.m.", "U.S.-made" and "Jr.’s" are one word each, and "Ph.D." is two.
 - A word of more than ten letters never fits. It doesn't stand for two digits.
 - A draft with no words has no slips.
 - A word that's listed twice, even in another case, is suggested once, as it was first written.

@@ -47,8 +47,32 @@ pub fn read_draft(text: Str) -> List<Placed> {
 pub fn split(text: Str) -> List<Word> {
   spaced = text.replace("--", " ").replace("..", " ")
   unicode.split_where(spaced, separates_words)
+    .flat_map(piece => split_at_periods(piece))
     .map(piece => Word.new(unicode.trim_where(piece, c => not can_end_word(c))))
     .filter(word => word.letters > 0)
+}
+
+fn split_at_periods(piece: Str) -> List<Text> {
+  parts = piece.split('.').list()
+  var pieces = List<Text>()
+  for at, part in parts {
+    if at > 0 and is_abbreviation(parts[at - 1], part) {
+      pieces[pieces.size - 1].add(".{part}")
+    } else {
+      pieces.push(part)
+    }
+  }
+
+  pieces
+}
+
+// Whether a period between these two is inside a word, as in "a.m.", "Jr.’s" or "U.S.-made".
+fn is_abbreviation(before: Str, after: Str) -> Bool {
+  next = after.char_list().first() else return false
+  if is_hyphen(next) { return true }
+  if Word.new(after).letters != 1 { return false }
+
+  is_apostrophe(next) or (is_letter(next) and Word.new(before).letters == 1)
 }
 
 pub fn letter_count(text: Str) -> Size { text.char_list().count(is_letter) }
@@ -58,10 +82,25 @@ fn is_letter(c: Char) -> Bool { unicode.is_letter(c) and not is_apostrophe(c) }
 
 fn is_apostrophe(c: Char) -> Bool { c is '\'' | '’' | '\u{2bc}' }
 
-// Hyphens, apostrophes and single periods are left out, for "well-worn", "o'er" and "a.m.".
-// U+037E, the Greek question mark, is here because `Word.new` would turn it into a semicolon.
+fn is_hyphen(c: Char) -> Bool { c is '-' | '\u{2010}' | '\u{2011}' }
+
+// A period is left to `split_at_periods`. U+FE10 to U+FE16 are punctuation for upright text.
 fn separates_words(c: Char) -> Bool {
-  c.is_space() or c is ',' | ';' | '\u{37e}' | ':' | '!' | '?' | '/' | '…' | '–' | '—' | '―'
+  c.is_space()
+    or (ends_clause(c) and c != '.')
+    or c is '¿' | '¡' | '/' | '\u{ff0f}' | '\u{fe10}'..='\u{fe16}'
+    or c is '…' | '‥' | '⋯' | '︙' | '︰'
+    or c is '‒' | '–' | '—' | '―' | '⸺' | '⸻' | '︱' | '︲' | '﹘' | '〜' | '〰'
+}
+
+// The first and last code of each range, in order.
+const clause_ends: List<Int> =
+  unicode.property_ranges("Terminal_Punctuation") else panic("Unicode has that property")
+
+// One of `. , ; : ! ?`, or what another script has in its place.
+fn ends_clause(c: Char) -> Bool {
+  at = clause_ends.partition_point(code => code < Int(c))
+  at % 2 == 1 or clause_ends.get(at) == Int(c)
 }
 
 fn can_end_word(c: Char) -> Bool {
