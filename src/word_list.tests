@@ -12,6 +12,8 @@ expect offered("Moon, moon, MOON", 4, none) == "Moon"
 expect offered("Maße Masse", 4, none) == "Maße"
 expect offered("Maße Masse", 5, none) == "Masse"
 expect offered("\u{fb01}ne fine", 4, none) == "fine"
+expect offered("\u{fb01}ne sea", 3, none) == "sea"
+expect offered("o\u{fb03}ce", 6, none) == "office"
 expect offered("don't o'er well-worn café", 4, none) == "don't café"
 expect offered("moon rain stir Star", 4, "STARS") == "Star stir rain moon"
 
