@@ -70,6 +70,18 @@ test "an accented letter is one letter, however it was typed" {
   expect counted("Straße море q\u{301}") == "Straße=6 море=4 q\u{301}=1"
 }
 
+// Armenian's "և" is a letter of its alphabet, and two Arabic signs stand for whole phrases.
+test "a character that stands for several letters counts as all of them" {
+  miscounted = chars_with("Letter").filter(c => {
+    plain = unicode.nfkc("{c}")
+    letter_count(plain) > 1 and lengths("{c}") != lengths(plain)
+  })
+
+  expect miscounted == ['և', '\u{fdfa}', '\u{fdfb}']
+}
+
+expect counted("œuvre encyclopædia sea™") == "œuvre=5 encyclopædia=12 sea=3"
+
 test "a word can't send commands to the terminal" { expect counted("a\u{1b}[b") == "a\u{fffd}[b=2" }
 
 test "splitting loses no letter and adds none" (bytes: List<u8>) {
