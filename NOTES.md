@@ -21,6 +21,8 @@
 ## Other rules
 - A date has to exist, so that a mistyped birthday is caught before a poem is written to it.
 - A letter is any Unicode letter, and an accent adds nothing to a word's length.
+- A typesetter's ligature, such as "fi" in one character, counts as its letters and is printed as
+  them. "æ", "œ" and "ß" are one letter each.
 - Where two readings have equally few slips, the one that spells more digits is shown. So a last word
   that fits the following digit is taken to have a word missing before it.
 - A slip's line and word number are those of the draft as it was checked, before any mending. Words

@@ -2,13 +2,28 @@
 import printf
 import unicode
 
-// `text` is safe to print, and has each accent joined to its letter.
+// `text` is safe to print, has no ligatures, and has each accent joined to its letter.
 pub type Word { pub readonly text: Text, pub readonly letters: Size }
   claim @letters == letter_count(@text)
 
 pub fn Word.new(typed: Str) -> Word {
-  text = unicode.nfc(printf.replace_control_chars(typed))
+  text = unicode.nfc(printf.replace_control_chars(without_ligatures(typed)))
   Word { text, letters: letter_count(text) }
+}
+
+// Text that's copied from a PDF often has one character for "fi" or "ffl". Armenian's "և" began as
+// a ligature, but is now a letter of its alphabet.
+fn without_ligatures(typed: Str) -> Text {
+  if typed.bytes.is_ascii() { return typed }
+
+  var text = ""
+  for c in typed.chars {
+    plain = unicode.nfkc("{c}")
+    is_ligature = is_letter(c) and c != 'և' and letter_count(plain) > 1 and not plain.has(' ')
+    if is_ligature { text.add(plain) } else { text.push_char(c) }
+  }
+
+  text
 }
 
 // A word of a draft. `line` and its `place` on that line both count from 1.
