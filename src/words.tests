@@ -82,6 +82,28 @@ test "a character that stands for several letters counts as all of them" {
 
 expect counted("œuvre encyclopædia sea™") == "œuvre=5 encyclopædia=12 sea=3"
 
+fn adds_a_letter(c: Char) -> Bool { lengths("sea{c}salt").sum() != 7 }
+
+test "nothing that's invisible or an emoji is a letter" {
+  expect chars_with(each("Default_Ignorable_Code_Point", "Emoji")).filter(adds_a_letter) == []
+}
+
+// Those that are left stand for a sound or a syllable, in Japanese or Javanese.
+test "a sign that belongs to no alphabet isn't a letter" {
+  signs = chars_with("Modifier_Letter").filter(c => unicode.script(c) is :common)
+  expect signs.filter(adds_a_letter) == "〱〲〳〴〵ー\u{a9cf}\u{ff70}".char_list()
+}
+
+test "every letter of these alphabets counts" {
+  alphabet = each("Latin", "Greek", "Cyrillic", "Arabic", "Hebrew", "Hiragana")
+  letters = chars_with(alphabet).filter(c => unicode.is_letter(c))
+  expect letters.filter(c => not adds_a_letter(c)) == []
+}
+
+test "a blank that's as wide as a letter separates words" {
+  expect not joins_words(each('\u{3164}', '\u{ffa0}', '\u{2800}'))
+}
+
 test "a word can't send commands to the terminal" { expect counted("a\u{1b}[b") == "a\u{fffd}[b=2" }
 
 test "splitting loses no letter and adds none" (bytes: List<u8>) {
