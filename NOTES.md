@@ -20,7 +20,9 @@
 
 ## Other rules
 - A date has to exist, so that a mistyped birthday is caught before a poem is written to it.
-- A letter is any Unicode letter, and an accent adds nothing to a word's length.
+- A letter of any script counts, and an accent adds nothing to a word's length. Nor does an
+  apostrophe, a prime, a stress mark, or the stroke that stretches an Arabic word.
+- The Korean and Braille blanks, which people paste in to indent a line, are spaces.
 - A typesetter's ligature, such as "fi" in one character, counts as its letters and is printed as
   them. "æ", "œ" and "ß" are one letter each.
 - Where two readings have equally few slips, the one that spells more digits is shown. So a last word

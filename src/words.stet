@@ -92,16 +92,29 @@ fn is_abbreviation(before: Str, after: Str) -> Bool {
 
 pub fn letter_count(text: Str) -> Size { text.char_list().count(is_letter) }
 
-// Unicode calls U+02BC a letter, but it's an apostrophe to anyone who reads it.
-fn is_letter(c: Char) -> Bool { unicode.is_letter(c) and not is_apostrophe(c) }
+fn is_letter(c: Char) -> Bool { unicode.is_letter(c) and not is_sign(c) }
 
-fn is_apostrophe(c: Char) -> Bool { c is '\'' | '’' | '\u{2bc}' }
+// Unicode calls these letters, but no reader would count them.
+table is_sign(c: Char) -> Bool {
+  '\u{2b9}'..='\u{2ff}'    => unicode.script(c) is :common  // apostrophes, primes and stress marks
+  '\u{374}' or '\u{2e2f}' or '\u{a717}'..='\u{a71f}' or '\u{a788}' => true  // more of those
+  '\u{ff9e}' or '\u{ff9f}' => true  // narrow Japanese accents
+  '\u{640}'                => true  // the stroke that stretches an Arabic word
+  '\u{2139}'               => true  // the emoji for information
+  '\u{115f}' or '\u{1160}' or '\u{3164}' or '\u{ffa0}' => true  // Korean fillers, which are blank
+  else                     => false
+}
+
+fn is_apostrophe(c: Char) -> Bool { c is '\'' | '’' | '\u{2b9}' | '\u{2bb}'..='\u{2bf}' }
+
+// The Korean and Braille blanks are pasted in as spaces, where a site would drop real ones.
+fn is_gap(c: Char) -> Bool { c.is_space() or c is '\u{3164}' | '\u{ffa0}' | '\u{2800}' }
 
 fn is_hyphen(c: Char) -> Bool { c is '-' | '\u{2010}' | '\u{2011}' }
 
 // A period is left to `split_at_periods`. U+FE10 to U+FE16 are punctuation for upright text.
 fn separates_words(c: Char) -> Bool {
-  c.is_space()
+  is_gap(c)
     or (ends_clause(c) and c != '.')
     or c is '¿' | '¡' | '/' | '\u{ff0f}' | '\u{fe10}'..='\u{fe16}'
     or c is '…' | '‥' | '⋯' | '︙' | '︰'
@@ -119,7 +132,7 @@ fn ends_clause(c: Char) -> Bool {
 }
 
 fn can_end_word(c: Char) -> Bool {
-  is_letter(c)
+  unicode.is_letter(c)
     or is_apostrophe(c)
     or unicode.category(c) is :nonspacing_mark | :spacing_mark | :decimal_number
 }

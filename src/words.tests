@@ -94,6 +94,8 @@ test "a sign that belongs to no alphabet isn't a letter" {
   expect signs.filter(adds_a_letter) == "〱〲〳〴〵ー\u{a9cf}\u{ff70}".char_list()
 }
 
+expect counted("ʻāina ｶｷ\u{ff9e}") == "ʻāina=4 ｶｷ\u{ff9e}=2"
+
 test "every letter of these alphabets counts" {
   alphabet = each("Latin", "Greek", "Cyrillic", "Arabic", "Hebrew", "Hiragana")
   letters = chars_with(alphabet).filter(c => unicode.is_letter(c))
