@@ -9,6 +9,9 @@ expect offered("moon sea salt", 4, none) == "moon salt"
 expect offered("moon sea salt", 4, none, limit: 1) == "moon"
 expect offered("moon sea salt", 5, none) == ""
 expect offered("Moon, moon, MOON", 4, none) == "Moon"
+expect offered("‘rain’ rain 'moon' moon", 4, none) == "rain moon"
+expect offered("don't don’t", 4, none) == "don't"
+expect offered("moonlight moon\u{ad}light", 9, none) == "moonlight"
 expect offered("Maße Masse", 4, none) == "Maße"
 expect offered("Maße Masse", 5, none) == "Masse"
 expect offered("\u{fb01}ne fine", 4, none) == "fine"
