@@ -9,9 +9,9 @@ type Entry { word: Word, spelling: List<Char> }
 
 pub spec fn WordList.words(self) -> [Word] { @entries.map(entry => entry.word) }
 
-// They differ at most in case. Case alone would make "Maße" and "Masse" the same word.
+// They differ only in how they were typed. Spelling alone would make "Maße" and "Masse" the same.
 pub spec fn is_same_word(a: Word, b: Word) -> Bool {
-  a.letters == b.letters and unicode.name_key(a.text) == unicode.name_key(b.text)
+  a.letters == b.letters and a.spelling() == b.spelling()
 }
 
 // A word that's listed twice, even in another case, is kept as it was first written.
@@ -19,6 +19,10 @@ pub fn WordList.new(listed: [Word]) -> WordList {
   claim every word in result.words() { listed.has(word) }
   claim every word in listed {
     any kept in result.words() { is_same_word(kept, word) }
+  }
+
+  claim every at, word in result.words() {
+    every earlier in result.words()[..at] { not is_same_word(earlier, word) }
   }
 
   claim terminates

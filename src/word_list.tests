@@ -52,3 +52,37 @@ test "just the words with the right number of letters are offered" (
       .join(" ")
     == fitting.sorted().join(" ")
 }
+
+type Wrapping = bare | straight | curly | double | nested | brackets | hearts
+type Apostrophe = straight | curly | modifier
+
+// One way to type a word.
+data Typing {
+  wrapping: Wrapping,
+  apostrophe: Apostrophe,
+  has_firm_hyphen: Bool,
+  has_soft_hyphen: Bool,
+  is_upper: Bool,
+}
+
+fn Typing.apply(self, word: Str) -> Text {
+  var text = word.replace("'", ["'", "’", "\u{2bc}"][Int(@apostrophe)])
+  if @has_firm_hyphen { text = text.replace("-", "\u{2011}") }
+  if @has_soft_hyphen { text = text.replace("o", "o\u{ad}") }
+  if @is_upper { text = unicode.upper(text) }
+  match @wrapping {
+    :bare => text
+    :straight => "'{text}'"
+    :curly => "‘{text}’"
+    :double => "“{text}”"
+    :nested => "(“‘{text}’”)"
+    :hearts => "❤\u{fe0f}{text}❤\u{fe0f}"
+    :brackets => "[{text}]"
+  }
+}
+
+test "typing the list again in other ways adds no word, and loses none" (typings: [Typing]) {
+  listed = ["well", "we'll", "dogs", "dog's", "dogs'", "'twas", "twas", "coop", "co-op"]
+  again = typings.flat_map(typing => listed.map(word => typing.apply(word)))
+  expect offered("{listed.join(" ")} {again.join(" ")}", 4, none, limit: 99) == listed.join(" ")
+}

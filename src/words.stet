@@ -26,6 +26,17 @@ fn without_ligatures(typed: Str) -> Text {
   text
 }
 
+// The word without its case, its invisible characters or its style of apostrophe and hyphen.
+pub fn Word.spelling(self) -> Text {
+  var plain = ""
+  for c in @text.chars {
+    if unicode.is_default_ignorable(c) { continue }
+    plain.push_char(if is_apostrophe(c) { '\'' } else if is_hyphen(c) { '-' } else { c })
+  }
+
+  unicode.name_key(plain)
+}
+
 // A word of a draft. `line` and its `place` on that line both count from 1.
 pub data Placed { word: Word, line: Int, place: Int }
 
