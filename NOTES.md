@@ -34,5 +34,8 @@
   one letter. So "a.m.", "U.S.-made" and "Jr.’s" are one word each, and "Ph.D." is two.
 - A word of more than ten letters never fits. It doesn't stand for two digits.
 - A draft with no words has no slips.
-- A word that's listed twice, even in another case, is suggested once, as it was first written.
-  Spellings with different numbers of letters, such as "Maße" and "Masse", are different words.
+- A word that's listed twice is suggested once, as it was first written, even if its case, its style
+  of apostrophe or hyphen, or an invisible character differs. Spellings with different numbers of
+  letters, such as "Maße" and "Masse", are different words.
+- Single quotes around one word aren't part of it. A lone one is taken for an apostrophe, as in
+  "'tis" or "dogs’", and is printed with the word.

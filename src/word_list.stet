@@ -1,10 +1,9 @@
 // The poet's word list, and the replacements that are offered from it.
-import unicode
 import ./words { Word }
 
 pub type WordList { entries: List<Entry> }
 
-// `spelling` is the word without case, for comparing it with others.
+// `spelling` is the word's, kept for comparing it with others.
 type Entry { word: Word, spelling: List<Char> }
 
 pub spec fn WordList.words(self) -> [Word] { @entries.map(entry => entry.word) }
@@ -14,7 +13,7 @@ pub spec fn is_same_word(a: Word, b: Word) -> Bool {
   a.letters == b.letters and a.spelling() == b.spelling()
 }
 
-// A word that's listed twice, even in another case, is kept as it was first written.
+// A word that's listed twice, however it was typed, is kept as it was first written.
 pub fn WordList.new(listed: [Word]) -> WordList {
   claim every word in result.words() { listed.has(word) }
   claim every word in listed {
@@ -31,7 +30,7 @@ pub fn WordList.new(listed: [Word]) -> WordList {
   for at, word in listed {
     invariant every key in seen {
       any entry in entries {
-        key.0 == unicode.name_key(entry.word.text) and key.1 == entry.word.letters
+        key.0 == entry.word.spelling() and key.1 == entry.word.letters
       }
     }
 
@@ -39,7 +38,12 @@ pub fn WordList.new(listed: [Word]) -> WordList {
       any entry in entries { is_same_word(entry.word, done) }
     }
 
-    key = unicode.name_key(word.text)
+    invariant every entry in entries { seen.has((entry.word.spelling(), entry.word.letters)) }
+    invariant every later, entry in entries {
+      every earlier in entries[..later] { not is_same_word(earlier.word, entry.word) }
+    }
+
+    key = word.spelling()
     if seen.add((key, word.letters)) { entries.push(Entry { word, spelling: key.char_list() }) }
   }
 
@@ -57,7 +61,7 @@ pub fn WordList.suggest(self, letters: Size, replaced: Word?, limit: Int) -> Lis
 
   claim result.size == min(limit, @words().count(word => word.letters == letters))
 
-  original = replaced.map(word => unicode.name_key(word.text).char_list())
+  original = replaced.map(word => word.spelling().char_list())
   var ranked = List<(Int, Size)>()
   for at, entry in @entries {
     if entry.word.letters != letters { continue }

@@ -1,3 +1,5 @@
+import unicode
+
 fn offered(list: Str, letters: Size, replaced: Str?, limit: Int = 9) -> Text {
   WordList.new(words.split(list))
     .suggest(letters, replaced.map(text => Word.new(text)), limit)

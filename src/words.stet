@@ -74,7 +74,7 @@ pub fn split(text: Str) -> List<Word> {
   spaced = text.replace("--", " ").replace("..", " ")
   unicode.split_where(spaced, separates_words)
     .flat_map(piece => split_at_periods(piece))
-    .map(piece => Word.new(unicode.trim_where(piece, c => not can_end_word(c))))
+    .map(piece => Word.new(unwrapped(piece)))
     .filter(word => word.letters > 0)
 }
 
@@ -100,6 +100,22 @@ fn is_abbreviation(before: Str, after: Str) -> Bool {
 
   is_apostrophe(next) or (is_letter(next) and Word.new(before).letters == 1)
 }
+
+// Takes off the punctuation around a word. An apostrophe stays, as in "'tis" or "dogs’", unless
+// it's one of a pair of single quotes.
+fn unwrapped(piece: Str) -> Str {
+  (opening, _) = unicode.split_prefix_where(piece, c => not can_end_word(c))
+  word = trimmed(piece)
+  quoted = if opening.contains("‘") {
+    word.strip_suffix("’")
+  } else {
+    word.strip_prefix("'")?.strip_suffix("'")
+  }
+
+  trimmed(quoted else word)
+}
+
+fn trimmed(piece: Str) -> Str { unicode.trim_where(piece, c => not can_end_word(c)) }
 
 pub fn letter_count(text: Str) -> Size { text.char_list().count(is_letter) }
 
@@ -143,6 +159,8 @@ fn ends_clause(c: Char) -> Bool {
 }
 
 fn can_end_word(c: Char) -> Bool {
+  if c is '\u{fe0e}' | '\u{fe0f}' { return false }  // These marks belong to an emoji.
+
   unicode.is_letter(c)
     or is_apostrophe(c)
     or unicode.category(c) is :nonspacing_mark | :spacing_mark | :decimal_number
