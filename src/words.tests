@@ -125,6 +125,17 @@ test "a word as it's printed is still one word of that length" (chars: List<Char
   expect split(chars.map(c => "{c}").join("")).all(reads_back)
 }
 
+// Drawn characters are seldom the ones that the rules on periods and quotes look at.
+test "however letters and marks are mixed, each word reads back and no letter is lost" (
+  keys: [u8],
+) {
+  keyboard = "aaBé\u{fb01}..-''‘’”(1\u{301}\u{2bc}\u{374}\u{640}\u{ad}\u{200e}\u{fe0f} ".char_list()
+  text = keys.map(key => "{keyboard[Int(key) % keyboard.size]}").join("")
+  expect split(text).all(reads_back)
+  expect lengths(text).sum()
+    == text.count("a") + text.count("B") + text.count("é") + 2 * text.count("\u{fb01}")
+}
+
 test "no character in a word changes how it reads once it's printed" {
   for code in 0..0x3100 {
     c = Char.of(u32(code)) else panic("surrogates come later")
