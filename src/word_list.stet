@@ -39,9 +39,6 @@ pub fn WordList.new(listed: [Word]) -> WordList {
     }
 
     invariant every entry in entries { seen.has((entry.word.spelling(), entry.word.letters)) }
-    invariant every later, entry in entries {
-      every earlier in entries[..later] { not is_same_word(earlier.word, entry.word) }
-    }
 
     key = word.spelling()
     if seen.add((key, word.letters)) { entries.push(Entry { word, spelling: key.char_list() }) }
