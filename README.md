@@ -41,12 +41,13 @@ it has slips. Every command exits with 2 for a bad argument or a file that it ca
 
 There's no limit on length. A poem of 10,000 words with a hundred slips is checked in under a second,
 and one of 100,000 words in about ten. A draft that's mostly slips is slower: about 5 seconds for
-10,000 words, and 35 for 30,000.
+10,000 words, and 35 for 30,000. Each slip searches the whole word list, which takes about a second
+for a hundred slips and 400,000 words.
 
 ## What's proved
 
 These hold for every input, whenever the program gives an answer. The proofs take the split of a line
-into words, and which characters are letters, as given.
+into words, which characters are letters, and which spellings are one word, as given.
 
 - **Digits.** A number that's accepted is made of the digits that you typed. The digits of its
   fraction or root are exact and cut off, never rounded, and asking for more changes none of the
@@ -61,6 +62,7 @@ into words, and which characters are letters, as given.
   and its exit code is 0 just when there are no slips. The proof stops at the report's wording.
 - **Suggestions.** Each word that's picked for a slip is from the list, and has the number of letters
   that its digit needs. A missing or wrong word gets none only if no listed word has that many.
+  The list keeps each of your words once, however often it was typed.
 - **The pattern.** The blanks that `pattern` prints have the digits' lengths, for any count and line
   width. A poem with a word for each blank passes just when every word is as long as its blank.
 
@@ -72,7 +74,8 @@ and that no index in this program's own code is out of range, and no sum overflo
 - The wording of the report, so that it names each slip that was found, with the right place, lengths
   and suggestions. A test writes random drafts, mends them from the printed report alone, and expects
   them to pass. A script does the same for 10,000 words and 300 slips.
-- Splitting text into words, which characters count as letters, and the order of suggestions.
+- Splitting text into words, which characters count as letters, and which spellings are one word.
+- That the suggestions come from the file that you named, are in order, and don't repeat.
 - Which numbers and dates are accepted, and the "…" after digits that stop short of the point.
 - The pattern's line breaks, and the digits below its blanks.
 - Reading the options and the files, error messages, and `main`, which hands the command to the
