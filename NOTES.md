@@ -1,27 +1,11 @@
 # Notes
 
 ## Open questions
-- **Does a number below 1 begin with its 0?** Here it doesn't: 1/7 is .142857…, so its poem opens
-  with a one-letter word. Zeros after the point do count, so 1/70 opens with a ten-letter word.
-- **What happens when the digits run out?** Here 1/4 is .25000…, so the poem may stop after two
-  words or go on in ten-letter words.
-- **Is "well-worn" one word?** Here it's one word of eight letters.
-- **Is a missing last word a slip?** Here it isn't, since a poem may stop at any digit. The same goes
-  for any gap that leaves the rest in step, as in 1/3, where every word has three letters. A poet who
-  has promised 15 digits has to count them. An option could give the length to expect.
-- **Should a draft with no words pass?** Here it says "The draft has no words yet" and exits with 0,
-  so a script would take an empty file for a finished poem. It could exit with 1.
-- **Should a symbol between letters split a word?** Here a bracket, a double quote, `&`, `*`, `|` or
-  an emoji doesn't, which suits "(re)turn" and "R&B" but lets "up&go" pass as four letters. Nor does
-  a zero-width space, since the customer sees no gap, though Thai and Khmer put one between words.
-- **Should a numeral be a slip?** Here "1990" is skipped silently, and "1990s" has one
-  letter, though a customer who counts along the poem may stumble at either.
-- **Does a birthday's leading 0 count?** Here 07141990 is the number 7141990, so its poem doesn't open
-  with a ten-letter word.
-- **What's a letter outside the alphabets?** Here an Indic vowel sign is an accent, so "हिंदी" has two
-  letters. A Korean syllable is one letter, and the Hawaiian ʻokina is an apostrophe.
-- **What ends a line?** Here only LF or CR LF does. A lone CR or a word processor's soft line break
-  separates words, but a slip after it is numbered as if it were on the line before.
+- **Is "I._" a word and a blank?** Here it isn't, since a letter typed there would make one word, as
+  in "a.m". That underscore is a stray one. For the same reason "_._" is one blank of two letters.
+- **Should underscores for emphasis ever be a blank?** Here those in "_song_" are stray, but the last
+  one in "_song._" is a blank, since a word could stand after the period.
+- **How should the sheet end the lines that it adds to a CR LF draft?** Here with LF, as in a pattern.
 
 ## Rules that must always hold
 1. The digits are my number's own: exact, and cut off, never rounded.
@@ -31,19 +15,35 @@
 5. One missing word is one slip, and I'm never shown more slips than it takes to mend the poem.
 6. Every suggested word is from my list and has exactly the letters needed, ignoring punctuation.
 7. The blank pattern asks for the same lengths as the check does.
+8. If I type a letter over each underscore of a sheet's blanks, my poem passes with the same number
+   and `-n`.
+9. `mend` never loses or alters a word that `check` didn't blame, and mending a sheet again changes
+   nothing.
+10. With `-n N`, a poem passes only if it has exactly N words, each of its digit's length, and no
+    blank.
 
 ## Other rules
+
+### Numbers
+- A number below 1 doesn't begin with its 0: 1/7 is .142857…, so its poem opens with a one-letter
+  word. Zeros after the point do count, so 1/70 opens with a ten-letter word.
+- Digits that run out go on in zeros: 1/4 is .25000…, so its third word has ten letters.
+- A birthday's leading 0 doesn't count: 07141990 is the number 7141990.
 - A date that's written with dashes has to exist, so that a mistyped birthday is caught before a
   poem is written to it.
+
+### Words
+- "well-worn" is one word of eight letters.
+- A bracket, a double quote, `&`, `*`, `|`, an emoji or a zero-width space between letters doesn't
+  split a word, so "(re)turn" and "up&go" are one word each.
+- A numeral isn't a word or a slip. "1990" is skipped, and "1990s" has one letter.
+- An Indic vowel sign is an accent, so "हिंदी" has two letters. A Korean syllable is one letter, and
+  the Hawaiian ʻokina is an apostrophe.
 - A letter of any script counts, and an accent adds nothing to a word's length. Nor does an
   apostrophe, a prime, a stress mark, or the stroke that stretches an Arabic word.
 - The Korean and Braille blanks, which people paste in to indent a line, are spaces.
 - A typesetter's ligature, such as "fi" in one character, counts as its letters and is printed as
   them. "æ", "œ" and "ß" are one letter each.
-- Where two readings have equally few slips, the one that spells more digits is shown. So a last word
-  that fits the following digit is taken to have a word missing before it.
-- A slip's line and word number are those of the draft as it was checked, before any mending. Words
-  that are missing at one place are listed in the order that they go in.
 - Other scripts' commas, full stops and question marks separate words too.
 - A period is inside a word only between single letters, before a hyphen, or before an apostrophe and
   one letter. So "a.m.", "U.S.-made" and "Jr.’s" are one word each, and "Ph.D." is two.
@@ -53,3 +53,40 @@
   letters, such as "Maße" and "Masse", are different words.
 - Single quotes around one word aren't part of it. A lone one is taken for an apostrophe, as in
   "'tis" or "dogs’", and is printed with the word.
+
+### Slips
+- Without `-n`, a poem may stop at any digit. So a missing last word isn't a slip, nor is any gap that
+  leaves the rest in step, and a draft with no words exits with 0. `-n` is the answer to both.
+- Where two readings have equally few slips, the one that spells more digits is shown. So a last word
+  that fits the following digit is taken to have a word missing before it.
+- A slip's line and word number are those of the draft as it was checked, before any mending. Words
+  that are missing at one place are listed in the order that they go in.
+- Only LF or CR LF ends a line. A lone CR or a soft line break separates words, but a slip after it
+  is numbered as if it were on the line before.
+
+### An order: `check -n N`
+- Only readings that spell N digits or fewer count. Words not yet written at the end aren't slips. A
+  draft that's in step for N words and goes on has its extra words at the end.
+- Underscores that stand where a word could, with no letter, are a blank, as long as its number of
+  underscores. It's numbered, quoted and aligned as a word, so it can be wrong or extra. Other
+  underscores are stray, and count for nothing. Without `-n`, they all are.
+- A blank that fits is no slip, but is listed among the slips in reading order, after any word that's
+  missing before it. One that fits or is wrong gets a missing word's suggestions.
+- "In step, but unfinished." replaces the "In step" line while a blank or a word remains to write.
+- "Blanks to fill" counts the blanks that fit, and "Words to add" is N less the digits spelled once
+  mended. "Next word lengths" stops at the Nth digit, and is left out if there's nothing to add.
+- The exit code is 0 only with no slips, no blanks and nothing to add, so an empty draft gives 1.
+
+### The sheet: `mend -n N`
+- It makes good just the slips that `check -n N` shows. A word here is what the report quotes, so the
+  punctuation around it stays, as does every other byte. No file is changed.
+- A wrong word or blank becomes a blank of the needed length. A missing word's blank, and a space, go
+  directly before the next word, even inside its quotes or brackets.
+- An extra word or blank goes with one space directly after it, or else one directly before it. Each
+  of several in a row takes a space of its own. A tab or a no-break space is never taken.
+- Words to add become blanks on new lines after the draft, six to a line, each line ended. With
+  nothing to add, a last line that wasn't ended stays so.
+- Where a period would now join two words, a space goes after it. Stray underscores are dropped only
+  where they would now be a blank, or part of one.
+- It exits with 0 whatever the draft's slips, or with 2 for a bad argument, an unreadable draft or no
+  `-n`.
