@@ -69,15 +69,17 @@ type Frontier { slips: Size, words: List<Size> }
 // At worst every word is a slip, so no more words than that can be missing.
 pub fn digits_needed(word_count: Size) -> Int { 2 * word_count }
 
-// The draft may stop at any digit. Of the alignments with the fewest slips, this returns one that
-// spells the most digits, since adding a word spoils less of the poet's work than changing one.
+// The draft may stop at any digit, but can't go past the last. Of the alignments with the fewest
+// slips, this returns one that spells the most digits, since adding a word spoils less of the
+// poet's work than changing one.
 pub fn align(lengths: [Size], wanted: [Size]) -> Alignment {
-  require wanted.size >= digits_needed(lengths.size)
-
   claim explains(lengths, wanted, result.slips, lengths.size, result.digits_spelled)
   claim result.digits_spelled <= digits_needed(lengths.size)
   claim result.slips.size <= lengths.size
-  claim every slip in result.slips { slip.word < lengths.size and slip.digit < wanted.size }
+  claim every slip in result.slips {
+    slip.word < lengths.size and slip.digit + slip.kind.digits <= wanted.size
+  }
+
   claim every other: List<Slip> {
     every digit: Size {
       if explains(lengths, wanted, other, lengths.size, digit) {
@@ -100,7 +102,8 @@ pub fn align(lengths: [Size], wanted: [Size]) -> Alignment {
     decreases lengths.size - frontier.slips
 
     if frontier.words.find_last_where(word => word == lengths.size) is some(at) {
-      offset = at - frontier.slips
+      // A reading that runs past the last digit does as well by calling those words extra.
+      offset = min(at - frontier.slips, wanted.size - lengths.size)
       slips = trace_back(lengths, wanted, start, frontier.slips, offset)
       proof path_explains(lengths, wanted, slips, offset)
       return Alignment { slips, digits_spelled: lengths.size + offset }
@@ -127,12 +130,13 @@ pub proof fn one_missing_word_is_one_slip(lengths: [Size], wanted: [Size], gap: 
 
 // Reads on from a word for as long as the draft stays in step, and returns where that ends.
 fn read_on(lengths: [Size], wanted: [Size], from: Int, offset: Int) -> Size {
-  proved require 0 <= from <= lengths.size, 0 <= from + offset, lengths.size + offset <= wanted.size
+  proved require 0 <= from <= lengths.size, 0 <= from + offset, offset <= lengths.size
 
   claim result == run_end(lengths, wanted, from, offset)
 
+  end = min(lengths.size, wanted.size - offset)
   var word = from
-  while word < lengths.size and lengths[word] == wanted[word + offset] { word += 1 }
+  while word < end and lengths[word] == wanted[word + offset] { word += 1 }
 
   word
 }

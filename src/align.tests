@@ -13,6 +13,16 @@ expect against_pi([3, 1, 7, 1, 5]) == "wrong_length 2 2"
 expect against_pi([3, 1, 4, 7]) == "wrong_length 3 3"
 expect against_pi([3, 4, 1, 5, 7, 2, 6, 6, 5, 3]) == "missing 1 1, wrong_length 4 5, extra 7 8"
 
+test "words past the last digit are extra, even if they're like those before" {
+  expect align([3, 3, 3, 3], [3, 3]).slips
+    == [Slip { kind: :extra, word: 2, digit: 2 }, Slip { kind: :extra, word: 3, digit: 2 }]
+}
+
+test "no word is missing if that would take the poem past the last digit" {
+  expect align([3, 1, 1], pi[..4]).slips == [Slip { kind: :missing, word: 2, digit: 2 }]
+  expect align([3, 1, 1], pi[..3]).slips == [Slip { kind: :wrong_length, word: 2, digit: 2 }]
+}
+
 // With few lengths, runs and ties are common.
 type Short = Int where 1 <= it <= 3
 
@@ -60,6 +70,17 @@ test "the slips mend the poem, and no fewer would" (draft: [Short], first: Short
 
   // The model gets more digits, to show that `digits_needed` are enough.
   wanted = cycled(first, rest, 3 * lengths.size + 3)
+  row = distances(lengths, wanted)
+  expect mended(lengths, alignment.slips, wanted) == wanted[..alignment.digits_spelled]
+  expect row.min() == alignment.slips.size
+  expect row.find_last_where(distance => distance == alignment.slips.size)
+    == alignment.digits_spelled
+}
+
+test "the same goes for digits that end" (draft: [Short], digits: [Short]) {
+  lengths = draft.map(length => Size(length))
+  wanted = digits.map(length => Size(length))
+  alignment = align(lengths, wanted)
   row = distances(lengths, wanted)
   expect mended(lengths, alignment.slips, wanted) == wanted[..alignment.digits_spelled]
   expect row.min() == alignment.slips.size
