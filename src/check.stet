@@ -10,7 +10,15 @@ import ./words { Placed }
 // How many digits past the draft's end are worked out, to tell the poet what comes next.
 pub const lookahead = 5
 
-pub data Checked { expansion: Expansion, alignment: Alignment }
+// How many words a customer has ordered.
+pub type Order = Int where it >= 1
+
+pub data Checked { expansion: Expansion, alignment: Alignment, order: Order? }
+
+// A poem of this many words isn't too long.
+pub spec fn is_within(count: Int, order: Order?) -> Bool {
+  if order is some(ordered) { count <= ordered } else { true }
+}
 
 // The letters in each word of a draft, counted from its text.
 pub spec fn lengths_in(draft: [Placed]) -> [Size] {
@@ -54,13 +62,21 @@ pub spec fn is_reportable(checked: Checked, draft: [Placed]) -> Bool {
     and every slip in checked.alignment.slips { is_inside(slip, draft, checked) }
 }
 
-pub fn check(draft: [Placed], number: Number) -> Checked {
+pub fn check(draft: [Placed], number: Number, order: Order? = none) -> Checked {
+  claim result.order == order and is_within(result.alignment.digits_spelled, order)
   claim digits.is_exact(result.expansion, number)
   claim is_reportable(result, draft)
   claim terminates
-  claim result.alignment.slips.is_empty() == every at, placed in draft {
-    stands_for(words.letter_count(placed.word.text), result.expansion.digits[at])
-  }
+  claim result.alignment.slips.is_empty()
+    == (is_within(draft.size, order) and every at, placed in draft {
+      stands_for(words.letter_count(placed.word.text), result.expansion.digits[at])
+    })
+
+  // A poem passes just when it has as many words as were ordered, each with its digit's letters.
+  claim result.passes()
+    == ((order is none or order == draft.size) and every at, placed in draft {
+      stands_for(words.letter_count(placed.word.text), result.expansion.digits[at])
+    })
 
   claim accounts_for(result.alignment, draft, result.expansion)
   claim mended_lengths(draft, result)
@@ -75,30 +91,42 @@ pub fn check(draft: [Placed], number: Number) -> Checked {
     )
   }
 
-  // No other reading has fewer slips, however far along the number's digits it goes.
+  // No other reading has fewer slips, however far along the digits the order lets it go.
   claim every other: Checked {
     if digits.is_exact(other.expansion, number)
-        and accounts_for(other.alignment, draft, other.expansion) {
+        and accounts_for(other.alignment, draft, other.expansion)
+        and is_within(other.alignment.digits_spelled, order) {
       is_as_good(result.alignment, other.alignment)
     }
   } by {
     needs_no_more_digits(draft, number, result.expansion, other)
   }
 
-  expansion = digits.expand(number, align.digits_needed(draft.size) + lookahead)
+  needed = align.digits_needed(draft.size)
+  usable = min(needed, order else needed)
+  expansion = digits.expand(number, usable + lookahead)
   lengths = draft.map(placed => placed.word.letters)
   wanted = expansion.digits.map(digit => letters_for(digit))
   prove lengths == lengths_in(draft) and wanted == lengths_for(expansion.digits)
-  Checked { expansion, alignment: align.align(lengths, wanted) }
+  Checked { expansion, alignment: align.align(lengths, wanted[..usable]), order }
 }
 
-// Mend a draft's slips with any words of the right lengths, and the poem passes its next check.
-pub proof fn mended_poem_passes(draft: [Placed], poem: [Placed], number: Number) {
-  claim if check(draft, number) returns first and check(poem, number) returns second {
+// How many words the poem will be short of its order, once it's mended.
+pub fn Checked.words_to_add(self) -> Int {
+  ordered = @order else return 0
+  ordered - @alignment.digits_spelled
+}
+
+pub fn Checked.passes(self) -> Bool { @alignment.slips.is_empty() and @words_to_add() == 0 }
+
+// Mend a draft's slips with any words of the right lengths, and the poem has none at its next
+// check.
+pub proof fn mended_poem_passes(draft: [Placed], poem: [Placed], number: Number, order: Order?) {
+  claim if check(draft, number, order) returns first and check(poem, number, order) returns second {
     if lengths_in(poem) == mended_lengths(draft, first) { second.alignment.slips.is_empty() }
   }
 
-  if check(draft, number) returns first and check(poem, number) returns second {
+  if check(draft, number, order) returns first and check(poem, number, order) returns second {
     if lengths_in(poem) == mended_lengths(draft, first) {
       same_lengths(number, first.expansion, second.expansion, poem.size)
     }
@@ -126,16 +154,17 @@ pub proof fn one_missing_word_is_one_slip(
   draft: [Placed],
   gap: Size,
   number: Number,
+  order: Order?,
 ) {
   require gap < poem.size, lengths_in(draft) == lengths_in(poem).without(gap)
 
-  claim if check(poem, number) returns whole and check(draft, number) returns short {
+  claim if check(poem, number, order) returns whole and check(draft, number, order) returns short {
     if whole.alignment.slips.is_empty() and not short.alignment.slips.is_empty() {
       short.alignment.slips is [slip] and slip.kind == :missing
     }
   }
 
-  if check(poem, number) returns whole and check(draft, number) returns short {
+  if check(poem, number, order) returns whole and check(draft, number, order) returns short {
     if whole.alignment.slips.is_empty() {
       dropped = Alignment {
         slips: [Slip { kind: :missing, word: gap, digit: gap }],
@@ -143,7 +172,7 @@ pub proof fn one_missing_word_is_one_slip(
       }
 
       prove accounts_for(dropped, draft, whole.expansion)
-      other = Checked { expansion: whole.expansion, alignment: dropped }
+      other = Checked { expansion: whole.expansion, alignment: dropped, order }
       prove is_as_good(short.alignment, other.alignment)
     }
   }

@@ -32,19 +32,20 @@ data PatternOptions {
 }
 
 data CheckOptions {
+  count: Count?,           // how many words the finished poem has
   words: cli.File?,        // the word list to suggest from
   suggestions: Count = 5,  // the most words to suggest for a slip
 }
 
 Command is cli.Cli
-CheckOptions is cli.Cli { words as "-w --words FILE" }
+CheckOptions is cli.Cli { count as "-n --count", words as "-w --words FILE" }
 DigitsOptions is cli.Cli { count as "-n --count" }
 PatternOptions is cli.Cli { count as "-n --count" }
 
 // Why a command couldn't do its job, in words for the user.
 type Failure { message: Text }
 
-const exit_slips: u8 = 1
+const exit_unfinished: u8 = 1
 const exit_failure: u8 = 2
 
 fn read_number(text: Str) -> Number {
@@ -72,16 +73,16 @@ fn print(text: Str) {
 
 fn run_check(target: Number, file: Path?, options: CheckOptions) -> u8 {
   // The draft that's checked is the one that was read.
-  claim before check.check(draft, against) {
-    against == target and any read_text(path, _) returned text {
+  claim before check.check(draft, against, order) {
+    against == target and order == options.count and any read_text(path, _) returned text {
       identical(path, file) and draft == words.read_draft(text)
     }
   }
 
   // The exit code and the report both come from that check, and nothing else is printed.
   claim if succeeds {
-    any check.check(draft, _) returned checked {
-      result == (if checked.alignment.slips.is_empty() { 0 } else { 1 })
+    any check.check(draft, _, _) returned checked {
+      result == (if checked.passes() { 0 } else { 1 })
         and any report.write(shown, reported, _) returned page {
           shown == draft and reported == checked and io.printed() == page.bytes
         }
@@ -95,9 +96,9 @@ fn run_check(target: Number, file: Path?, options: CheckOptions) -> u8 {
   }
 
   draft = words.read_draft(read_text(file, "the draft"))
-  checked = check.check(draft, target)
+  checked = check.check(draft, target, options.count)
   print(report.write(draft, checked, suggesting))
-  if checked.alignment.slips.is_empty() { 0 } else { exit_slips }
+  if checked.passes() { 0 } else { exit_unfinished }
 }
 
 fn run(command: Command) -> u8 {
@@ -111,9 +112,12 @@ fn run(command: Command) -> u8 {
         == digits.lengths_for(digits.expand(number.parse(text), options.count).digits)
   }
 
-  claim if succeeds and command is :check(text, file, _) {
-    any run_check(target, path, _) returned code {
-      target == number.parse(text) and identical(path, file?.path()) and result == code
+  claim if succeeds and command is :check(text, file, options) {
+    any run_check(target, path, given) returned code {
+      target == number.parse(text)
+        and identical(path, file?.path())
+        and given.count == options.count
+        and result == code
     }
   }
 

@@ -88,6 +88,61 @@ test "check suggests words for a missing or wrong word, and none for an extra on
   })
 }
 
+// What `check` prints for a poem that doesn't pass.
+fn unfinished(lines: [Str]) -> CommandResult {
+  CommandResult { exit_code: 1, stdout: "{lines.join("\n")}\n" }
+}
+
+test "a poem of the ordered length passes" with scenarios {
+  with_tool(() => {
+    expect run_command("check 22/7 -n 5", input: "How I wish\nto remember\n") == CommandResult {
+      stdout: "In step. The poem spells 3.1428\nOrdered: 5. Blanks to fill: 0. Words to add: 0.\n",
+    }
+
+    expect run_command("check 22/7 draft -n 0").exit_code == 2
+  })
+}
+
+test "a poem that's short of its order is unfinished" with scenarios {
+  with_tool(() => {
+    expect run_command("check sqrt:2 draft -n 6") == unfinished([
+      "In step, but unfinished.",
+      "Ordered: 6. Blanks to fill: 0. Words to add: 2.",
+      "Next word lengths: 2 1",
+    ])
+
+    expect run_command("check sqrt:2 -n 3", input: "") == unfinished([
+      "The draft has no words yet.",
+      "Ordered: 3. Blanks to fill: 0. Words to add: 3.",
+      "Next word lengths: 1 4 1",
+    ])
+
+    // Only the digits that the draft can reach are worked out.
+    expect run_command("check sqrt:2 draft -n 9223372036854775807") == unfinished([
+      "In step, but unfinished.",
+      "Ordered: 9223372036854775807. Blanks to fill: 0. Words to add: 9223372036854775803.",
+      "Next word lengths: 2 1 3 5 6",
+    ])
+  })
+}
+
+test "no reading goes past the order" with scenarios {
+  with_tool(() => {
+    expect run_command("check sqrt:2 -n 6", input: "I knew a song,\nto sea\n") == unfinished([
+      "line 2, word 2: \"sea\" has 3 letters, but needs 1",
+      "1 slip. Once mended, the poem spells 1.41421",
+      "Ordered: 6. Blanks to fill: 0. Words to add: 0.",
+    ])
+
+    expect run_command("check sqrt:2 --count 4", input: "I knew a song\nof a\n") == unfinished([
+      "line 2, word 1: \"of\" is an extra word",
+      "line 2, word 2: \"a\" is an extra word",
+      "2 slips. Once mended, the poem spells 1.414",
+      "Ordered: 4. Blanks to fill: 0. Words to add: 0.",
+    ])
+  })
+}
+
 // A fraction with a small bottom has runs and cycles in its digits, so that readings often tie.
 data Target { top: u16, bottom: u8, is_root: Bool }
 

@@ -21,7 +21,14 @@ pub fn write(draft: [Placed], checked: Checked, suggesting: Suggesting?) -> Text
     }
   }
 
-  report + "{verdict(checked)}\n{coming_next(checked)}\n"
+  report.add("{verdict(checked)}\n")
+  if checked.order is some(ordered) {
+    report.add("Ordered: {ordered}. Blanks to fill: 0. Words to add: {checked.words_to_add()}.\n")
+  }
+
+  ahead = if checked.order is none { lookahead } else { min(lookahead, checked.words_to_add()) }
+  if ahead > 0 { report.add("{coming_next(checked, ahead)}\n") }
+  report
 }
 
 fn describe(slip: Slip, draft: [Placed], checked: Checked) -> Text {
@@ -83,15 +90,16 @@ fn verdict(checked: Checked) -> Text {
   if count == 0 { return "The draft has no words yet." }
 
   spelled = Expansion { ..checked.expansion, digits: checked.expansion.digits[..count] }.text()
-  if slip_count == 0 { return "In step. The poem spells {spelled}" }
+  if checked.passes() { return "In step. The poem spells {spelled}" }
+  if slip_count == 0 { return "In step, but unfinished." }
 
   "{slip_count.with_noun("slip", "slips")}. Once mended, the poem spells {spelled}"
 }
 
-fn coming_next(checked: Checked) -> Text {
-  proved require checked.alignment.digits_spelled + lookahead <= checked.expansion.digits.size
+fn coming_next(checked: Checked, count: Size) -> Text {
+  proved require checked.alignment.digits_spelled + count <= checked.expansion.digits.size
 
   start = checked.alignment.digits_spelled
-  lengths = List.filled_by(lookahead, ahead => "{checked.letters_at(start + ahead)}")
+  lengths = List.filled_by(count, ahead => "{checked.letters_at(start + ahead)}")
   "Next word lengths: {lengths.join(" ")}"
 }
