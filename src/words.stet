@@ -2,6 +2,9 @@
 import printf
 import unicode
 
+// An editor may put this at the start of a file. It's no part of the first line.
+pub const byte_order_mark = "\u{feff}"
+
 // `text` is safe to print, has no ligatures, and has each accent joined to its letter.
 pub type Word { pub readonly text: Text, pub readonly letters: Size }
   claim @letters == letter_count(@text)
@@ -37,8 +40,9 @@ pub fn Word.spelling(self) -> Text {
   unicode.name_key(plain)
 }
 
-// A word of a draft. `line` and its `place` on that line both count from 1.
-pub data Placed { word: Word, line: Int, place: Int }
+// A word of a draft. `line` and its `place` on that line both count from 1. It was typed as the
+// draft's bytes from `start` up to `end`.
+pub data Placed { word: Word, line: Int, place: Int, start: Int, end: Int }
 
 spec fn is_placed_in(placed: Placed, text: Str) -> Bool {
   text.lines().get(placed.line - 1) is some(line)
@@ -50,43 +54,82 @@ pub fn read_draft(text: Str) -> List<Placed> {
   claim every placed in result { is_placed_in(placed, text) }
   claim terminates
 
-  var draft = List<Placed>()
+  var draft = List<Placed>(), unread = text.trim_prefix(byte_order_mark)
   for line_index, line in text.lines() {
     // The prover can do without these invariants, but takes several seconds more.
     invariant draft.map(placed => placed.word)
       == text.lines()[..line_index].flat_map(done => split(done))
 
     spec earlier = draft.map(placed => placed.word)
-    for word_index, word in split(line) {
+    line_start = text.size - unread.size
+    for word_index, found in find_words(line) {
       // And within a line.
       invariant draft.map(placed => placed.word) == earlier + split(line)[..word_index]
       invariant every placed in draft { is_placed_in(placed, text) }
 
-      draft.push(Placed { word, line: line_index + 1, place: word_index + 1 })
+      draft.push(Placed {
+        word: found.word,
+        line: line_index + 1,
+        place: word_index + 1,
+        start: line_start + found.start,
+        end: line_start + found.end,
+      })
     }
+
+    unread = unread.cut('\n').1 else ""
   }
 
   draft
 }
 
+pub fn split(text: Str) -> List<Word> { find_words(text).map(found => found.word) }
+
+// A word, and the bytes of a text that it was typed as.
+pub data Found { word: Word, start: Int, end: Int }
+
+// Part of a text, and the byte that it starts at.
+type Piece { text: Text, start: Int }
+
 // Anything with no letter in it, such as "&" or "1990", isn't a word.
-pub fn split(text: Str) -> List<Word> {
-  spaced = text.replace("--", " ").replace("..", " ")
-  unicode.split_where(spaced, separates_words)
-    .flat_map(piece => split_at_periods(piece))
-    .map(piece => Word.new(unwrapped(piece)))
-    .filter(word => word.letters > 0)
+fn find_words(text: Str) -> List<Found> {
+  var found = List<Found>(), start = 0
+  for run in spaced(text).split(' ') {
+    for piece in split_at_periods(run, start) {
+      (skipped, typed) = unwrapped(piece.text)
+      word = Word.new(typed)
+      word_start = piece.start + skipped
+      if word.letters > 0 {
+        found.push(Found { word, start: word_start, end: word_start + typed.size })
+      }
+    }
+
+    start += run.size + 1
+  }
+
+  found
 }
 
-fn split_at_periods(piece: Str) -> List<Text> {
-  parts = piece.split('.').list()
-  var pieces = List<Text>()
+// Has a space for each byte of a separator, so that every word stays where it was.
+fn spaced(text: Str) -> Text {
+  var plain = ""
+  for c in text.replace("--", "  ").replace("..", "  ").chars {
+    if separates_words(c) { plain.add("    "[..c.utf8_size()]) } else { plain.push_char(c) }
+  }
+
+  plain
+}
+
+fn split_at_periods(run: Str, run_start: Int) -> List<Piece> {
+  parts = run.split('.').list()
+  var pieces = List<Piece>(), start = run_start
   for at, part in parts {
     if at > 0 and is_abbreviation(parts[at - 1], part) {
-      pieces[pieces.size - 1].add(".{part}")
+      pieces[pieces.size - 1].text.add(".{part}")
     } else {
-      pieces.push(part)
+      pieces.push(Piece { text: part, start })
     }
+
+    start += part.size + 1
   }
 
   pieces
@@ -101,21 +144,25 @@ fn is_abbreviation(before: Str, after: Str) -> Bool {
   is_apostrophe(next) or (is_letter(next) and Word.new(before).letters == 1)
 }
 
-// Takes off the punctuation around a word. An apostrophe stays, as in "'tis" or "dogs’", unless
-// it's one of a pair of single quotes.
-fn unwrapped(piece: Str) -> Str {
-  (opening, _) = unicode.split_prefix_where(piece, c => not can_end_word(c))
-  word = trimmed(piece)
-  quoted = if opening.contains("‘") {
-    word.strip_suffix("’")
+// Takes off the punctuation around a word, and says how many bytes of it came first. An apostrophe
+// stays, as in "'tis" or "dogs’", unless it's one of a pair of single quotes.
+fn unwrapped(piece: Str) -> (Int, Str) {
+  (opening, word) = trimmed(piece)
+  (quote, quoted) = if opening.contains("‘") {
+    ("", word.strip_suffix("’"))
   } else {
-    word.strip_prefix("'")?.strip_suffix("'")
+    ("'", word.strip_prefix("'")?.strip_suffix("'"))
   }
 
-  trimmed(quoted else word)
+  (inner_opening, inner) = trimmed(quoted else return (opening.size, word))
+  (opening.size + quote.size + inner_opening.size, inner)
 }
 
-fn trimmed(piece: Str) -> Str { unicode.trim_where(piece, c => not can_end_word(c)) }
+// Returns the punctuation that comes first, and then the piece with none at either end.
+fn trimmed(piece: Str) -> (Str, Str) {
+  (opening, rest) = unicode.split_prefix_where(piece, c => not can_end_word(c))
+  (opening, unicode.trim_where(rest, c => not can_end_word(c)))
+}
 
 pub fn letter_count(text: Str) -> Size { text.char_list().count(is_letter) }
 

@@ -147,3 +147,19 @@ test "a draft's words know their places, and blank lines count" {
   draft = read_draft("a — b\r\n\r\nc\n")
   expect draft.map(placed => (placed.line, placed.place)) == [(1, 1), (1, 2), (3, 1)]
 }
+
+fn as_typed(text: Str) -> List<Text> {
+  read_draft(text)
+    .map(placed => "{text.slice(placed.start, placed.end) else panic("not in the text")}")
+}
+
+expect as_typed("\u{feff}“Sea”—\u{fb01}ne\r\n\n  '(cafe\u{301})'...a.m.Rain ‘tin’")
+  == ["Sea", "\u{fb01}ne", "cafe\u{301}", "a.m", "Rain", "tin"]
+
+test "a draft's words know the bytes that they were typed as" (keys: [u8]) {
+  keyboard = "aaB\u{fb01}..--''‘’(_1\u{301}—\u{feff}\r\n ".char_list()
+  text = keys.map(key => "{keyboard[Int(key) % keyboard.size]}").join("")
+  draft = read_draft(text)
+  expect as_typed(text).map(typed => Word.new(typed)) == draft.map(placed => placed.word)
+  expect draft.flat_map(placed => [placed.start, placed.end]).is_sorted()
+}
