@@ -5,13 +5,21 @@ import unicode
 // An editor may put this at the start of a file. It's no part of the first line.
 pub const byte_order_mark = "\u{feff}"
 
-// `text` is safe to print, has no ligatures, and has each accent joined to its letter.
+// `text` is safe to print, has no ligatures, and has each accent joined to its letter. A blank is a
+// word with no letters yet.
 pub type Word { pub readonly text: Text, pub readonly letters: Size }
   claim @letters == letter_count(@text)
 
 pub fn Word.new(typed: Str) -> Word {
   text = unicode.nfc(printf.replace_control_chars(without_ligatures(typed)))
   Word { text, letters: letter_count(text) }
+}
+
+pub fn Word.is_blank(self) -> Bool { @letters == 0 }
+
+// How many letters it has, or will have once it's filled.
+pub fn Word.length(self) -> Size {
+  if @is_blank() { @text.bytes.count(byte => byte == '_') } else { @letters }
 }
 
 // Text that's copied from a PDF often has one character for "fi" or "ffl". Armenian's "և" began as
@@ -44,28 +52,28 @@ pub fn Word.spelling(self) -> Text {
 // draft's bytes from `start` up to `end`.
 pub data Placed { word: Word, line: Int, place: Int, start: Int, end: Int }
 
-spec fn is_placed_in(placed: Placed, text: Str) -> Bool {
+spec fn is_placed_in(placed: Placed, text: Str, with_blanks: Bool) -> Bool {
   text.lines().get(placed.line - 1) is some(line)
-    and split(line).get(placed.place - 1) == placed.word
+    and split(line, with_blanks).get(placed.place - 1) == placed.word
 }
 
-pub fn read_draft(text: Str) -> List<Placed> {
-  claim result.map(placed => placed.word) == text.lines().flat_map(line => split(line))
-  claim every placed in result { is_placed_in(placed, text) }
+pub fn read_draft(text: Str, with_blanks: Bool = false) -> List<Placed> {
+  claim result.map(placed => placed.word) == text.lines().flat_map(line => split(line, with_blanks))
+  claim every placed in result { is_placed_in(placed, text, with_blanks) }
   claim terminates
 
   var draft = List<Placed>(), unread = text.trim_prefix(byte_order_mark)
   for line_index, line in text.lines() {
     // The prover can do without these invariants, but takes several seconds more.
     invariant draft.map(placed => placed.word)
-      == text.lines()[..line_index].flat_map(done => split(done))
+      == text.lines()[..line_index].flat_map(done => split(done, with_blanks))
 
     spec earlier = draft.map(placed => placed.word)
     line_start = text.size - unread.size
-    for word_index, found in find_words(line) {
+    for word_index, found in find(line, with_blanks) {
       // And within a line.
-      invariant draft.map(placed => placed.word) == earlier + split(line)[..word_index]
-      invariant every placed in draft { is_placed_in(placed, text) }
+      invariant draft.map(placed => placed.word) == earlier + split(line, with_blanks)[..word_index]
+      invariant every placed in draft { is_placed_in(placed, text, with_blanks) }
 
       draft.push(Placed {
         word: found.word,
@@ -82,13 +90,46 @@ pub fn read_draft(text: Str) -> List<Placed> {
   draft
 }
 
-pub fn split(text: Str) -> List<Word> { find_words(text).map(found => found.word) }
+pub fn split(text: Str, with_blanks: Bool = false) -> List<Word> {
+  find(text, with_blanks).map(found => found.word)
+}
 
 // A word, and the bytes of a text that it was typed as.
 pub data Found { word: Word, start: Int, end: Int }
 
 // Part of a text, and the byte that it starts at.
 type Piece { text: Text, start: Int }
+
+// The words are the same with or without the blanks that are among them.
+pub fn find(text: Str, with_blanks: Bool) -> List<Found> {
+  if not with_blanks or not text.has('_') { return find_words(text) }
+
+  (find_words(text) + find_blanks(text)).sorted_by(found => found.start)
+}
+
+// A blank is whatever would be a new word, if letters were typed over its underscores.
+fn find_blanks(text: Str) -> List<Found> {
+  find_words(typed_over(text))
+    .map(found => Found { ..found, word: Word.new(cut_out(text, found.start, found.end)) })
+    .filter(found => found.word.is_blank())
+}
+
+// Underscores that have a letter with them, as in "_song_", are stray, so they aren't typed over.
+fn typed_over(text: Str) -> Text {
+  spaced(text)
+    .split(' ')
+    .map(run => {
+      run.split('.')
+        .map(part => if Word.new(part).is_blank() { part.replace("_", "x") } else { "{part}" })
+        .join(".")
+    })
+    .join(" ")
+}
+
+// Each offset is an end of the text, or of a word that was found in it.
+pub fn cut_out(text: Str, start: Int, end: Int) -> Str {
+  text.slice(start, end) else panic("words are found in order, and hold whole characters")
+}
 
 // Anything with no letter in it, such as "&" or "1990", isn't a word.
 fn find_words(text: Str) -> List<Found> {

@@ -149,8 +149,7 @@ test "a draft's words know their places, and blank lines count" {
 }
 
 fn as_typed(text: Str) -> List<Text> {
-  read_draft(text)
-    .map(placed => "{text.slice(placed.start, placed.end) else panic("not in the text")}")
+  read_draft(text).map(placed => "{cut_out(text, placed.start, placed.end)}")
 }
 
 expect as_typed("\u{feff}“Sea”—\u{fb01}ne\r\n\n  '(cafe\u{301})'...a.m.Rain ‘tin’")
@@ -162,4 +161,37 @@ test "a draft's words know the bytes that they were typed as" (keys: [u8]) {
   draft = read_draft(text)
   expect as_typed(text).map(typed => Word.new(typed)) == draft.map(placed => placed.word)
   expect draft.flat_map(placed => [placed.start, placed.end]).is_sorted()
+}
+
+fn with_blanks(text: Str) -> Text {
+  split(text, with_blanks: true).map(word => "{word.text}={word.length()}").join(" ")
+}
+
+test with_blanks {
+  "I ____ _ song"           => "I=1 ____=4 _=1 song=4"
+  "(___), “__”—'_' 4"       => "___=3 __=2 _=1"
+  "___'_ __-__ __--__ __th" => "___'_=4 __-__=4 __=2 __=2 th=2"
+  "_song_ s__g _a.m._ _I._" => "song=4 s__g=2 a.m=2 I=1"
+  "sea._ _.sea I.__ __.__"  => "sea=3 _=1 _=1 sea=3 I=1 __=2 __=2 __=2"
+  "_._. I._ _.a U._.A."     => "_._=2 I=1 a=1 U=1 A=1"
+}
+
+expect counted("I ____ _ song") == "I=1 song=4"
+
+test "blanks leave the words as they are, and each becomes one word when it's filled" (keys: [u8]) {
+  keyboard = "aB____...--'‘’(1\u{301}\n  ".char_list()
+  text = keys.map(key => "{keyboard[Int(key) % keyboard.size]}").join("")
+  draft = read_draft(text, with_blanks: true)
+  expect draft.map(placed => placed.word).filter(word => not word.is_blank()) == split(text)
+
+  var filled = copy text.bytes
+  for placed in draft.filter(placed => placed.word.is_blank()) {
+    for at in placed.start..placed.end {
+      if filled[at] == '_' { filled[at] = 'o' }
+    }
+  }
+
+  expect read_draft(filled.utf8_lossy(), with_blanks: true)
+      .map(placed => (placed.start, placed.end, placed.word.letters))
+    == draft.map(placed => (placed.start, placed.end, placed.word.length()))
 }
