@@ -17,6 +17,22 @@ pub data Slip { kind: Kind, word: Size, digit: Size }
 // `digits_spelled` is how many words the poem will have once its slips are mended.
 pub data Alignment { slips: List<Slip>, digits_spelled: Size }
 
+// What a reader meets, going through a draft: the word at this position, which fits, or a slip.
+pub type Step = fits(Size) | slip(Slip)
+
+// The slips in order, with the words that none of them blames in between.
+pub fn Alignment.steps(self, word_count: Size) -> List<Step> {
+  var steps = List<Step>(), next: Int = 0
+  for slip in @slips {
+    for word in next..slip.word { steps.push(:fits(word)) }
+    steps.push(:slip(slip))
+    next = slip.word + slip.kind.words
+  }
+
+  for word in next..word_count { steps.push(:fits(word)) }
+  steps
+}
+
 // The words from `from` up to `to` all fit the digits that are `offset` places on from them.
 pub spec fn in_step(lengths: [Size], wanted: [Size], from: Int, to: Int, offset: Int) -> Bool {
   0 <= from <= to <= lengths.size

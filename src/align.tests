@@ -23,6 +23,17 @@ test "no word is missing if that would take the poem past the last digit" {
   expect align([3, 1, 1], pi[..3]).slips == [Slip { kind: :wrong_length, word: 2, digit: 2 }]
 }
 
+test "the steps go through every word, with a missing one before the word that follows it" {
+  expect align([3, 4, 7, 5, 9], pi).steps(5) == [
+    :fits(0),
+    :slip(Slip { kind: :missing, word: 1, digit: 1 }),
+    :fits(1),
+    :slip(Slip { kind: :wrong_length, word: 2, digit: 3 }),
+    :fits(3),
+    :fits(4),
+  ]
+}
+
 // With few lengths, runs and ties are common.
 type Short = Int where 1 <= it <= 3
 

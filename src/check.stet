@@ -20,9 +20,18 @@ pub spec fn is_within(count: Int, order: Order?) -> Bool {
   if order is some(ordered) { count <= ordered } else { true }
 }
 
-// The letters in each word of a draft, counted from its text.
+// The letters in a word, or the underscores in a blank.
+pub spec fn length_of(text: Str) -> Size {
+  if words.letter_count(text) > 0 {
+    words.letter_count(text)
+  } else {
+    text.bytes.count(byte => byte == '_')
+  }
+}
+
+// The length of each word of a draft, counted from its text.
 pub spec fn lengths_in(draft: [Placed]) -> [Size] {
-  draft.map(placed => words.letter_count(placed.word.text))
+  draft.map(placed => length_of(placed.word.text))
 }
 
 // Apart from the alignment's slips, the whole draft spells the expansion's first digits.
@@ -69,11 +78,12 @@ pub fn check(draft: [Placed], number: Number, order: Order? = none) -> Checked {
   claim terminates
   claim result.alignment.slips.is_empty()
     == (is_within(draft.size, order) and every at, placed in draft {
-      stands_for(words.letter_count(placed.word.text), result.expansion.digits[at])
+      stands_for(length_of(placed.word.text), result.expansion.digits[at])
     })
 
   // A poem passes just when it has as many words as were ordered, each with its digit's letters.
-  claim result.passes()
+  // A blank has none.
+  claim result.passes(draft)
     == ((order is none or order == draft.size) and every at, placed in draft {
       stands_for(words.letter_count(placed.word.text), result.expansion.digits[at])
     })
@@ -105,7 +115,7 @@ pub fn check(draft: [Placed], number: Number, order: Order? = none) -> Checked {
   needed = align.digits_needed(draft.size)
   usable = min(needed, order else needed)
   expansion = digits.expand(number, usable + lookahead)
-  lengths = draft.map(placed => placed.word.letters)
+  lengths = draft.map(placed => placed.word.length())
   wanted = expansion.digits.map(digit => letters_for(digit))
   prove lengths == lengths_in(draft) and wanted == lengths_for(expansion.digits)
   Checked { expansion, alignment: align.align(lengths, wanted[..usable]), order }
@@ -117,7 +127,11 @@ pub fn Checked.words_to_add(self) -> Int {
   ordered - @alignment.digits_spelled
 }
 
-pub fn Checked.passes(self) -> Bool { @alignment.slips.is_empty() and @words_to_add() == 0 }
+pub fn Checked.passes(self, draft: [Placed]) -> Bool {
+  @alignment.slips.is_empty()
+    and @words_to_add() == 0
+    and not draft.any(placed => placed.word.is_blank())
+}
 
 // Mend a draft's slips with any words of the right lengths, and the poem has none at its next
 // check.

@@ -75,14 +75,14 @@ fn run_check(target: Number, file: Path?, options: CheckOptions) -> u8 {
   // The draft that's checked is the one that was read.
   claim before check.check(draft, against, order) {
     against == target and order == options.count and any read_text(path, _) returned text {
-      identical(path, file) and draft == words.read_draft(text)
+      identical(path, file) and draft == words.read_draft(text, with_blanks: order is not none)
     }
   }
 
   // The exit code and the report both come from that check, and nothing else is printed.
   claim if succeeds {
     any check.check(draft, _, _) returned checked {
-      result == (if checked.passes() { 0 } else { 1 })
+      result == (if checked.passes(draft) { 0 } else { 1 })
         and any report.write(shown, reported, _) returned page {
           shown == draft and reported == checked and io.printed() == page.bytes
         }
@@ -95,10 +95,10 @@ fn run_check(target: Number, file: Path?, options: CheckOptions) -> u8 {
     suggesting = report.Suggesting { list, limit: options.suggestions }
   }
 
-  draft = words.read_draft(read_text(file, "the draft"))
+  draft = words.read_draft(read_text(file, "the draft"), with_blanks: options.count is not none)
   checked = check.check(draft, target, options.count)
   print(report.write(draft, checked, suggesting))
-  if checked.passes() { 0 } else { exit_unfinished }
+  if checked.passes(draft) { 0 } else { exit_unfinished }
 }
 
 fn run(command: Command) -> u8 {

@@ -143,6 +143,72 @@ test "no reading goes past the order" with scenarios {
   })
 }
 
+test "a blank is listed among the slips, with a missing word's suggestions" with scenarios {
+  with_tool(() => {
+    write_file("draft.txt", "I    ____ _ song\n1    4    1 4\n\n___ a\n2   1\n")
+    write_file("words.txt", "a\nI\nwe\nto\nsea\nknew\nsong\nmoon\nriver\nharbor\n")
+    expect run_command("check sqrt:2 draft.txt -n 8 -w words.txt") == unfinished([
+      "line 1, word 2: a blank of 4 letters is still to fill",
+      "  try: knew, song, moon",
+      "line 1, word 3: a blank of 1 letter is still to fill",
+      "  try: a, I",
+      "line 4, word 1: \"___\" has 3 letters, but needs 2",
+      "  try: we, to",
+      "1 slip. Once mended, the poem spells 1.41421",
+      "Ordered: 8. Blanks to fill: 2. Words to add: 2.",
+      "Next word lengths: 3 5",
+    ])
+  })
+}
+
+test "a wrong blank's punctuation doesn't reorder its suggestions" with scenarios {
+  with_tool(() => {
+    write_file("list", "moon don't")
+    expect run_command("check 4 -n 1 -w list", input: "___'__").stdout
+      .starts_with("line 1, word 1: \"___'__\" has 5 letters, but needs 4\n  try: moon, don't\n")
+  })
+}
+
+test "a blank can be extra, or have a word missing before it" with scenarios {
+  with_tool(() => {
+    expect run_command("check 123456 -n 6 -w words", input: "__ sea moon ________ river harbor")
+      == unfinished([
+        "line 1, word 1: a word of 1 letter is missing before \"__\"",
+        "  try: I",
+        "line 1, word 1: a blank of 2 letters is still to fill",
+        "  the word list has none of that length",
+        "line 1, word 4: \"________\" is an extra word",
+        "2 slips. Once mended, the poem spells 123456",
+        "Ordered: 6. Blanks to fill: 1. Words to add: 0.",
+      ])
+  })
+}
+
+test "a poem with a blank is unfinished" with scenarios {
+  with_tool(() => {
+    expect run_command("check sqrt:1990-07-14 -n 12", input: "Rain sang (______), a\n")
+      == unfinished([
+        "line 1, word 3: a blank of 6 letters is still to fill",
+        "In step, but unfinished.",
+        "Ordered: 12. Blanks to fill: 1. Words to add: 8.",
+        "Next word lengths: 10 2 1 6 3",
+      ])
+
+    expect run_command("check sqrt:2 -n 2", input: "I ____") == unfinished([
+      "line 1, word 2: a blank of 4 letters is still to fill",
+      "In step, but unfinished.",
+      "Ordered: 2. Blanks to fill: 1. Words to add: 0.",
+    ])
+  })
+}
+
+test "without an order, underscores are skipped" with scenarios {
+  with_tool(() => {
+    expect run_command("check sqrt:2", input: "I ___ knew _\n")
+      == CommandResult { stdout: "In step. The poem spells 1.4\nNext word lengths: 1 4 2 1 3\n" }
+  })
+}
+
 // A fraction with a small bottom has runs and cycles in its digits, so that readings often tie.
 data Target { top: u16, bottom: u8, is_root: Bool }
 
@@ -249,6 +315,16 @@ test "the pattern, filled in with letters, passes the check" (
     spelled = run_command("digits {number}{count_option}").stdout
     expect run_command("check {number}", input: page.replace("_", "a")).stdout
       .starts_with("In step. The poem spells {spelled}")
+
+    // Against an order, every blank fits, and the poem passes only once they're filled.
+    ordered = "check {number} -n {count else 30}"
+    expect run_command(ordered, input: page.replace("_", "a")).exit_code == 0
+    unfilled = run_command(ordered, input: page)
+    expect unfilled.exit_code == 1
+    expect unfilled.stdout.lines().last_items(2) == [
+      "In step, but unfinished.",
+      "Ordered: {count else 30}. Blanks to fill: {count else 30}. Words to add: 0.",
+    ]
 
     // Every row but the last is full, and each digit is below the start of its blank.
     lines = page.lines()

@@ -13,17 +13,26 @@ pub fn write(draft: [Placed], checked: Checked, suggesting: Suggesting?) -> Text
 
   claim terminates
 
-  var report = ""
-  for slip in checked.alignment.slips {
-    report.add("{describe(slip, draft, checked)}\n")
-    if suggesting is some(source) and suggestions(slip, draft, checked, source) is some(found) {
-      report.add("  {offer(found)}\n")
+  var report = "", blanks_to_fill = 0
+  for step in checked.alignment.steps(draft.size) {
+    match step {
+      :slip(slip) => {
+        report.add("{describe(slip, draft, checked)}\n")
+        if suggesting is some(source) and suggestions(slip, draft, checked, source) is some(found) {
+          report.add("  {offer(found)}\n")
+        }
+      }
+      :fits(word) => if draft[word].word.is_blank() {
+        report.add(still_to_fill(draft[word], suggesting))
+        blanks_to_fill += 1
+      }
     }
   }
 
-  report.add("{verdict(checked)}\n")
+  report.add("{verdict(draft, checked)}\n")
   if checked.order is some(ordered) {
-    report.add("Ordered: {ordered}. Blanks to fill: 0. Words to add: {checked.words_to_add()}.\n")
+    report.add("Ordered: {ordered}. Blanks to fill: {blanks_to_fill}. ")
+    report.add("Words to add: {checked.words_to_add()}.\n")
   }
 
   ahead = if checked.order is none { lookahead } else { min(lookahead, checked.words_to_add()) }
@@ -38,12 +47,22 @@ fn describe(slip: Slip, draft: [Placed], checked: Checked) -> Text {
   word = placed.word
   needed = checked.letters_at(slip.digit)
   problem = match slip.kind {
-    :wrong_length => "\"{word.text}\" has {letters(word.letters)}, but needs {needed}"
+    :wrong_length => "\"{word.text}\" has {letters(word.length())}, but needs {needed}"
     :missing => "a word of {letters(needed)} is missing before \"{word.text}\""
     :extra => "\"{word.text}\" is an extra word"
   }
 
-  "line {placed.line}, word {placed.place}: {problem}"
+  "{place(placed)}: {problem}"
+}
+
+fn place(placed: Placed) -> Text { "line {placed.line}, word {placed.place}" }
+
+// The lines for a blank that fits.
+fn still_to_fill(blank: Placed, suggesting: Suggesting?) -> Text {
+  needed = blank.word.length()
+  line = "{place(blank)}: a blank of {letters(needed)} is still to fill\n"
+  source = suggesting else return line
+  "{line}  {offer(source.list.suggest(needed, none, source.limit))}\n"
 }
 
 spec fn fits(word: Word, digit: Int) -> Bool {
@@ -66,10 +85,11 @@ fn suggestions(slip: Slip, draft: [Placed], checked: Checked, source: Suggesting
       == every word in source.list.words() { not fits(word, checked.expansion.digits[slip.digit]) }
   }
 
+  word = draft[slip.word].word
   needed = checked.letters_at(slip.digit)
   match slip.kind {
-    :wrong_length => source.list.suggest(needed, draft[slip.word].word, source.limit)
-    :missing => source.list.suggest(needed, none, source.limit)
+    :wrong_length if not word.is_blank() => source.list.suggest(needed, word, source.limit)
+    :wrong_length | :missing => source.list.suggest(needed, none, source.limit)
     :extra => none
   }
 }
@@ -82,7 +102,7 @@ fn offer(found: [Word]) -> Text {
 
 fn letters(count: Int) -> Text { count.with_noun("letter", "letters") }
 
-fn verdict(checked: Checked) -> Text {
+fn verdict(draft: [Placed], checked: Checked) -> Text {
   proved require checked.alignment.digits_spelled <= checked.expansion.digits.size
 
   slip_count = checked.alignment.slips.size
@@ -90,7 +110,7 @@ fn verdict(checked: Checked) -> Text {
   if count == 0 { return "The draft has no words yet." }
 
   spelled = Expansion { ..checked.expansion, digits: checked.expansion.digits[..count] }.text()
-  if checked.passes() { return "In step. The poem spells {spelled}" }
+  if checked.passes(draft) { return "In step. The poem spells {spelled}" }
   if slip_count == 0 { return "In step, but unfinished." }
 
   "{slip_count.with_noun("slip", "slips")}. Once mended, the poem spells {spelled}"
