@@ -20,6 +20,14 @@ pub data Alignment { slips: List<Slip>, digits_spelled: Size }
 // What a reader meets, going through a draft: the word at this position, which fits, or a slip.
 pub type Step = fits(Size) | slip(Slip)
 
+// The word that the step is at. For a missing word, that's the next one.
+pub fn Step.word(self) -> Size {
+  match self {
+    :fits(word) => word
+    :slip(slip) => slip.word
+  }
+}
+
 // The slips in order, with the words that none of them blames in between.
 pub fn Alignment.steps(self, word_count: Size) -> List<Step> {
   var steps = List<Step>(), next: Int = 0

@@ -9,6 +9,7 @@ import ./digits
 import ./number { Number }
 import ./pattern
 import ./report
+import ./sheet
 import ./word_list { WordList }
 import ./words
 
@@ -19,6 +20,8 @@ type Command =
   | pattern(number: Text, PatternOptions)  // print a blank for each word
   // find the slips in a draft, from a file or standard input
   | check(number: Text, draft: cli.FileOrDash?, CheckOptions)
+  // print a draft with its slips made good, and a blank for each word to write
+  | mend(number: Text, draft: cli.FileOrDash?, MendOptions)
 
 type Count = Int where it >= 1
 
@@ -37,9 +40,14 @@ data CheckOptions {
   suggestions: Count = 5,  // the most words to suggest for a slip
 }
 
+data MendOptions {
+  count: Count,  // how many words the finished poem has
+}
+
 Command is cli.Cli
 CheckOptions is cli.Cli { count as "-n --count", words as "-w --words FILE" }
 DigitsOptions is cli.Cli { count as "-n --count" }
+MendOptions is cli.Cli { count as "-n --count" }
 PatternOptions is cli.Cli { count as "-n --count" }
 
 // Why a command couldn't do its job, in words for the user.
@@ -133,6 +141,11 @@ fn run(command: Command) -> u8 {
       0
     }
     :check(text, file, options) => run_check(read_number(text), file?.path(), options)
+    :mend(text, file, options) => {
+      target = read_number(text)
+      print(sheet.mend(read_text(file?.path(), "the draft"), target, options.count))
+      0
+    }
   }
 }
 

@@ -1,5 +1,5 @@
 // These tests run the real main on a simulated machine.
-import server/scenarios { CommandResult, run_command, write_file }
+import server/scenarios { CommandResult, read_file, run_command, write_file }
 import ./poet { Draft, Spelling, Stroke }
 
 fn with_tool(scene: fn()) {
@@ -206,6 +206,44 @@ test "without an order, underscores are skipped" with scenarios {
   with_tool(() => {
     expect run_command("check sqrt:2", input: "I ___ knew _\n")
       == CommandResult { stdout: "In step. The poem spells 1.4\nNext word lengths: 1 4 2 1 3\n" }
+  })
+}
+
+test "mend prints the sheet, and leaves the draft as it was" with scenarios {
+  draft = """
+    Rain sang across a footbridge
+      as waited for a “midnight” train,
+
+    watching the silver ____ —
+
+    """
+  expected = """
+    Rain sang across a footbridge
+      as _ waited for a “midnight” ______,
+
+    watching silver ____ —
+    ______ __ _________ ______ ______ ______
+    _______
+
+    """
+  with_tool(() => {
+    write_file("draft.txt", draft)
+    expect run_command("mend sqrt:1990-07-14 draft.txt -n 22") == CommandResult { stdout: expected }
+    expect read_file("draft.txt") == draft
+    expect run_command("mend sqrt:2 --count 2", input: "\u{feff}I\r\nsee")
+      == CommandResult { stdout: "\u{feff}I\r\n____" }
+  })
+}
+
+test "mend refuses a bad argument, an unreadable draft or no order" with scenarios {
+  with_tool(() => {
+    for command in ["mend sqrt:2", "mend sqrt:2 -n 0", "mend 1/0 -n 4", "mend sqrt:2 lost -n 4"] {
+      refused = run_command(command, input: "I knew a song\n")
+      expect refused.exit_code == 2 and refused.stdout == ""
+    }
+
+    expect run_command("mend 1/7 -n 4", input: [0xe9])
+      == refusal("can't read the draft: it isn't UTF-8 text")
   })
 }
 

@@ -38,7 +38,7 @@ fn row(line: [Digit]) -> Text {
   "{top}\n{bottom}\n"
 }
 
-fn blanks(line: [Digit]) -> Text {
+pub fn blanks(line: [Digit]) -> Text {
   claim blanks_in(result) == lengths_for(line)
 
   drawn = line.map(digit => "_".repeat(letters_for(digit)))

@@ -1,0 +1,78 @@
+// The sheet that a poet works on next: the draft with its slips made good, and a blank for each
+// word that's still to write.
+import ./check { Checked, Order }
+import ./digits { Digit }
+import ./number { Number }
+import ./pattern
+import ./words { Placed, cut_out }
+
+const blanks_per_line = 6
+
+// A word or a blank as it's typed, after the spaces and punctuation that lead up to it.
+type Slot { gap: Text, word: Text }
+
+// `ending` is what follows the last word.
+type Layout { slots: List<Slot>, ending: Text }
+
+pub fn mend(text: Str, number: Number, order: Order) -> Text {
+  claim terminates
+
+  draft = words.read_draft(text, with_blanks: true)
+  checked = check.check(draft, number, order)
+  mended = make_good(text, draft, checked).text()
+  if checked.words_to_add() == 0 { return mended }
+
+  to_add = digits.expand(number, order).digits[checked.alignment.digits_spelled..]
+  with_last_line_ended(mended) + blank_lines(to_add)
+}
+
+fn make_good(text: Str, draft: [Placed], checked: Checked) -> Layout {
+  proved require check.is_reportable(checked, draft)
+
+  var slots = List<Slot>(), gap = "", done = 0
+  for step in checked.alignment.steps(draft.size) {
+    placed = draft[step.word()]
+    gap.add(cut_out(text, done, placed.start))
+    done = placed.end
+    match step {
+      :fits(_) => slots.push(Slot {
+        gap: replace(edit gap, ""),
+        word: cut_out(text, placed.start, placed.end),
+      })
+      :slip(slip) => match slip.kind {
+        :wrong_length => slots.push(Slot {
+          gap: replace(edit gap, ""),
+          word: blank(checked.letters_at(slip.digit)),
+        })
+        :missing => {
+          slots.push(Slot {
+            gap: replace(edit gap, " "),
+            word: blank(checked.letters_at(slip.digit)),
+          })
+
+          done = placed.start
+        }
+        :extra => if text.get(done) == ' ' {
+          done += 1
+        } else if gap.ends_with(" ") {
+          _ = gap.pop()
+        }
+      }
+    }
+  }
+
+  Layout { slots, ending: gap + cut_out(text, done, text.size) }
+}
+
+fn blank(letters: Size) -> Text { "_".repeat(letters) }
+
+fn Layout.text(self) -> Text { @slots.map(slot => slot.gap + slot.word).join("") + @ending }
+
+fn with_last_line_ended(text: Str) -> Text {
+  has_no_lines = text.trim_prefix(words.byte_order_mark).is_empty()
+  if has_no_lines or text.ends_with("\n") { text } else { "{text}\n" }
+}
+
+fn blank_lines(to_add: [Digit]) -> Text {
+  to_add.chunks(blanks_per_line).list().map(line => "{pattern.blanks(line)}\n").join("")
+}
