@@ -66,7 +66,67 @@ fn make_good(text: Str, draft: [Placed], checked: Checked) -> Layout {
 
 fn blank(letters: Size) -> Text { "_".repeat(letters) }
 
-fn Layout.text(self) -> Text { @slots.map(slot => slot.gap + slot.word).join("") + @ending }
+// How a word is read depends only on the gaps and words next to it, so each gap is settled alone.
+fn Layout.text(self) -> Text {
+  var text = "", left = ""
+  for slot in @slots {
+    text.add(kept_apart(left, slot.gap, slot.word))
+    text.add(slot.word)
+    left = slot.word
+  }
+
+  text + kept_apart(left, @ending, "")
+}
+
+// Returns a gap that adds no blank, and leaves the words on either side to be read as they are.
+// Mending never removes a separator, but it can turn a period into an abbreviation's, as in "I._".
+fn kept_apart(left: Str, gap: Str, right: Str) -> Text {
+  for spaced in [
+    gap,
+    space_after_last_period(gap),
+    space_after_first_period(gap),
+    space_after_first_period(space_after_last_period(gap)),
+  ] {
+    cleared = without_blanks(left, spaced, right)
+    if reading("{left}{cleared}{right}") == reading(left) + reading(right) { return cleared }
+  }
+
+  panic("a space after the period nearest to each word keeps them apart")
+}
+
+fn space_after_first_period(gap: Str) -> Text {
+  (before, some(after)) = gap.cut('.') else return gap
+  "{before}. {after}"
+}
+
+fn space_after_last_period(gap: Str) -> Text {
+  (before, some(after)) = gap.cut_last('.') else return gap
+  "{before}. {after}"
+}
+
+// Drops the gap's stray underscores where they would be read as a blank, or as part of one.
+fn without_blanks(left: Str, gap: Str, right: Str) -> Text {
+  var cleared = "", done = 0
+  for found in words.find("{left}{gap}{right}", with_blanks: true) {
+    if not found.word.is_blank() { continue }
+
+    // This is the part of the blank that's in the gap.
+    start = (found.start - left.size).clamp(0, gap.size)
+    end = (found.end - left.size).clamp(0, gap.size)
+    cleared.add(cut_out(gap, done, start))
+    cleared.add(cut_out(gap, start, end).replace("_", ""))
+    done = end
+  }
+
+  cleared + cut_out(gap, done, gap.size)
+}
+
+// Each word as it's typed, with its length.
+fn reading(text: Str) -> List<(Text, Size)> {
+  words.find(text, with_blanks: true).map(found => {
+    (words.without_quotes(cut_out(text, found.start, found.end)), found.word.length())
+  })
+}
 
 fn with_last_line_ended(text: Str) -> Text {
   has_no_lines = text.trim_prefix(words.byte_order_mark).is_empty()

@@ -34,3 +34,111 @@ test "everything else stays byte for byte" {
   before = "\u{feff}\t\u{fb01}ne cafe\u{301}--\r\n4    4\r\n\r\n __'_ _a\u{1b}b_ "
   expect sheet("44321", "{before}sparrow…") == "{before}_…"
 }
+
+test "a space goes after a period that would now join two words" {
+  expect sheet("11", "I.sparrow") == "I. _"
+  expect sheet("111", "sparrow.I.sparrow") == "_. I. _"
+  expect sheet("11", "I.sparrow a") == "I. a"
+  expect sheet("124", "I.to moon") == "I.to moon"
+  expect sheet("1145", "I.moon river") == "I. _ moon river"
+  expect sheet("31", "sea.'sparrow'") == "sea. '_'"
+  expect sheet("34", "sea.sparrow -moon") == "sea. -moon"
+  expect sheet("34", "sea.sparrow -1990 moon") == "sea. -1990 moon"
+  expect sheet("31", "sea.sparrow") == "sea._"
+}
+
+test "stray underscores are dropped only where they would be a blank, or part of one" {
+  expect sheet("343", "_sea_ _sparrow_ _sky_") == "_sea_ ____ _sky_"
+  expect sheet("33", "sea _sparrow_ sky") == "sea  sky"
+  expect sheet("3245", "sea _moon_ river") == "sea __ moon_ river"
+  expect sheet("33", "sea _sparrow sky") == "sea _sky"
+  expect sheet("33", "sea _sparrow ___") == "sea ___"
+  expect sheet("3", "I._") == "___."
+  expect sheet("3", "sparrow(_)") == "___()"
+  expect sheet("11", "I._sparrow_") == "I. _"
+}
+
+test "quotes that a missing word's blank comes between stay where they are" {
+  expect sheet("3245", "sea 'moon' river") == "sea '__ moon' river"
+}
+
+test "a loose accent that would merge with the sign before it is left alone" {
+  expect sheet("2", "'=\u{338}__'") == "'=\u{338}__'"
+}
+
+// All that a sheet has to be, whatever the draft.
+fn expect_good_sheet(text: Str, target: Number, order: Order) {
+  page = mend(text, target, order)
+  expect mend(page, target, order) == page
+
+  on_page = words.read_draft(page, with_blanks: true)
+  var filled = copy page.bytes
+  for placed in on_page.filter(placed => placed.word.is_blank()) {
+    for at in placed.start..placed.end {
+      if filled[at] == '_' { filled[at] = 'o' }
+    }
+  }
+
+  poem = words.read_draft(filled.utf8_lossy(), with_blanks: true)
+  expect check.check(poem, target, order).passes(poem)
+
+  // The sheet's words are those that weren't blamed, byte for byte.
+  draft = words.read_draft(text, with_blanks: true)
+  slips = check.check(draft, target, order).alignment.slips
+  var kept = copy draft
+  for slip in reverse slips {
+    if slip.kind != :missing { kept.remove(slip.word) }
+  }
+
+  kept.retain(placed => not placed.word.is_blank())
+  written = on_page.filter(placed => not placed.word.is_blank())
+  expect written.map(placed => words.without_quotes(cut_out(page, placed.start, placed.end)))
+    == kept.map(placed => words.without_quotes(cut_out(text, placed.start, placed.end)))
+  for at, placed in kept {
+    expect page.contains(cut_out(text, placed.start, placed.end))
+    expect written[at].line == placed.line
+  }
+
+  // Apart from the blamed words, only spaces, underscores and the added lines' ends come or go.
+  var spared = copy text.bytes
+  for slip in reverse slips {
+    if slip.kind != :missing {
+      spared.remove_range(draft[slip.word].start, draft[slip.word].end)
+    }
+  }
+
+  expect ink(page.bytes) == ink(spared)
+}
+
+fn ink(text: [u8]) -> List<u8> {
+  copy text.filter(byte => byte != ' ' and byte != '_').trim_end()
+}
+
+// Short words are the ones that a period can join.
+type Short = Int where 1 <= it <= 3
+
+test "however letters and marks are mixed, the sheet is good" (
+  keys: [u8],
+  first: Short,
+  rest: [Short],
+) {
+  keyboard = "aaaB\u{fb01}___....--''‘’(,1\u{301}\u{2bc}\r\n   ".char_list()
+  text = keys.map(key => "{keyboard[Int(key) % keyboard.size]}").join("")
+  lengths = "{first}{rest.map(length => "{length}").join("")}"
+  expect_good_sheet(text, number.parse(lengths), lengths.size)
+}
+
+test "the sheet is good for any text" (text: Text, order: u8) {
+  expect_good_sheet(text, number.parse("sqrt:2"), Int(order) % 20 + 1)
+}
+
+fn texts_of(size: Size, keyboard: Str) -> List<Text> {
+  if size == 0 { return [""] }
+  texts_of(size - 1, keyboard).flat_map(text => keyboard.char_list().map(key => "{text}{key}"))
+}
+
+test "the sheet is good for every draft of five keys that the rules look at" {
+  set_time_limit(120s)
+  lengths = each("1", "2", "11", "21", "121")
+  for text in texts_of(5, "a_.-' ") { expect_good_sheet(text, number.parse(lengths), lengths.size) }
+}

@@ -205,6 +205,11 @@ fn trimmed(piece: Str) -> (Str, Str) {
   (opening, unicode.trim_where(rest, c => not can_end_word(c)))
 }
 
+// Takes the apostrophes off a word's ends too, since what's around it decides if they're quotes.
+pub fn without_quotes(typed: Str) -> Text {
+  unicode.trim_where(typed, c => is_apostrophe(c) or not can_end_word(c))
+}
+
 pub fn letter_count(text: Str) -> Size { text.char_list().count(is_letter) }
 
 fn is_letter(c: Char) -> Bool { unicode.is_letter(c) and not is_sign(c) }
