@@ -117,6 +117,12 @@ pub fn align(lengths: [Size], wanted: [Size]) -> Alignment {
 
   claim result.slips.is_empty() == in_step(lengths, wanted, 0, lengths.size, 0)
 
+  // A draft that's in step for all the digits and goes on has its extra words at the end.
+  claim if in_step(lengths, wanted, 0, wanted.size, 0) {
+    result.slips.size == lengths.size - wanted.size
+      and every at, slip in result.slips { slip.kind == :extra and slip.word == wanted.size + at }
+  }
+
   start = Frontier { slips: 0, words: [read_on(lengths, wanted, 0, 0)] }
   var frontier = start
   loop {
@@ -128,8 +134,19 @@ pub fn align(lengths: [Size], wanted: [Size]) -> Alignment {
     if frontier.words.find_last_where(word => word == lengths.size) is some(at) {
       // A reading that runs past the last digit does as well by calling those words extra.
       offset = min(at - frontier.slips, wanted.size - lengths.size)
+      proof ends_at_last_digit(lengths, wanted, frontier.slips, at - frontier.slips)
       slips = trace_back(lengths, wanted, start, frontier.slips, offset)
       proof path_explains(lengths, wanted, slips, offset)
+      prove if in_step(lengths, wanted, 0, wanted.size, 0) {
+        slips.size == lengths.size - wanted.size and every index, slip in slips {
+          slip.kind == :extra and slip.word == wanted.size + index
+        }
+      } by {
+        reach_by_extras(lengths, wanted, lengths.size - wanted.size)
+        prove offset == -slips.size
+        extras_come_last(lengths, wanted, slips)
+      }
+
       return Alignment { slips, digits_spelled: lengths.size + offset }
     }
 
@@ -167,7 +184,7 @@ fn read_on(lengths: [Size], wanted: [Size], from: Int, offset: Int) -> Size {
 
 // The frontier for one more slip.
 fn Frontier.next(self, lengths: [Size], wanted: [Size]) -> Frontier {
-  proved require is_frontier(lengths, wanted, self), has_room(lengths, wanted, @slips + 1)
+  proved require is_frontier(lengths, wanted, self), is_unfinished(lengths, wanted, @slips + 1)
 
   claim result.slips == @slips + 1 and is_frontier(lengths, wanted, result)
 
@@ -218,7 +235,8 @@ fn trace_back(
   count: Size,
   offset: Int,
 ) -> List<Slip> {
-  proved require is_frontier(lengths, wanted, start), has_room(lengths, wanted, start.slips + count)
+  proved require is_frontier(lengths, wanted, start),
+    is_unfinished(lengths, wanted, start.slips + count)
   proved require -(start.slips + count) <= offset <= start.slips + count
 
   claim result.size == count

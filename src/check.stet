@@ -109,7 +109,13 @@ pub fn check(draft: [Placed], number: Number, order: Order? = none) -> Checked {
       is_as_good(result.alignment, other.alignment)
     }
   } by {
-    needs_no_more_digits(draft, number, result.expansion, other)
+    needs_no_more_digits(
+      draft,
+      number,
+      result.expansion,
+      result.expansion.digits.size - lookahead,
+      other,
+    )
   }
 
   needed = align.digits_needed(draft.size)
@@ -118,7 +124,16 @@ pub fn check(draft: [Placed], number: Number, order: Order? = none) -> Checked {
   lengths = draft.map(placed => placed.word.length())
   wanted = expansion.digits.map(digit => letters_for(digit))
   prove lengths == lengths_in(draft) and wanted == lengths_for(expansion.digits)
-  Checked { expansion, alignment: align.align(lengths, wanted[..usable]), order }
+  alignment = align.align(lengths, wanted[..usable])
+  proof later_digits_are_ignored(
+    lengths,
+    wanted[..usable],
+    wanted,
+    alignment.slips,
+    draft.size,
+    alignment.digits_spelled,
+  )
+  Checked { expansion, alignment, order }
 }
 
 // How many words the poem will be short of its order, once it's mended.

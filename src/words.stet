@@ -95,10 +95,9 @@ pub fn split(text: Str, with_blanks: Bool = false) -> List<Word> {
 }
 
 // A word, and the bytes of a text that it was typed as.
-pub data Found { word: Word, start: Int, end: Int }
+pub data Found { word: Word, start: Size, end: Size }
 
-// Part of a text, and the byte that it starts at.
-type Piece { text: Text, start: Int }
+type Span { start: Size, end: Size }
 
 // The words are the same with or without the blanks that are among them.
 pub fn find(text: Str, with_blanks: Bool) -> List<Found> {
@@ -120,31 +119,26 @@ fn typed_over(text: Str) -> Text {
     .split(' ')
     .map(run => {
       run.split('.')
-        .map(part => if Word.new(part).is_blank() { part.replace("_", "x") } else { "{part}" })
+        .map(part => if Word.new(part).letters == 0 { part.replace("_", "x") } else { "{part}" })
         .join(".")
     })
     .join(" ")
 }
 
-// Each offset is an end of the text, or of a word that was found in it.
+// For offsets that were found in this text, such as a word's.
 pub fn cut_out(text: Str, start: Int, end: Int) -> Str {
-  text.slice(start, end) else panic("words are found in order, and hold whole characters")
+  text.slice(start, end) else panic("a text is split in order, and between characters")
 }
 
 // Anything with no letter in it, such as "&" or "1990", isn't a word.
 fn find_words(text: Str) -> List<Found> {
-  var found = List<Found>(), start = 0
-  for run in spaced(text).split(' ') {
-    for piece in split_at_periods(run, start) {
-      (skipped, typed) = unwrapped(piece.text)
-      word = Word.new(typed)
-      word_start = piece.start + skipped
-      if word.letters > 0 {
-        found.push(Found { word, start: word_start, end: word_start + typed.size })
-      }
-    }
-
-    start += run.size + 1
+  plain = spaced(text)
+  var found = List<Found>()
+  for piece in pieces(plain) {
+    (skipped, typed) = unwrapped(cut_out(plain, piece.start, piece.end))
+    word = Word.new(typed)
+    start = piece.start + skipped
+    if word.letters > 0 { found.push(Found { word, start, end: start + typed.size }) }
   }
 
   found
@@ -160,20 +154,24 @@ fn spaced(text: Str) -> Text {
   plain
 }
 
-fn split_at_periods(run: Str, run_start: Int) -> List<Piece> {
-  parts = run.split('.').list()
-  var pieces = List<Piece>(), start = run_start
-  for at, part in parts {
-    if at > 0 and is_abbreviation(parts[at - 1], part) {
-      pieces[pieces.size - 1].text.add(".{part}")
+// Splits at each space, and at each period that isn't inside a word.
+fn pieces(plain: Str) -> List<Span> {
+  var spans = List<Span>(), start = 0, before: Str = ""
+  for end in 0..=plain.size {
+    if end < plain.size and plain[end] is not (' ' | '.') { continue }
+
+    part = cut_out(plain, start, end)
+    if start > 0 and plain[start - 1] == '.' and is_abbreviation(before, part) {
+      spans[spans.size - 1].end = end
     } else {
-      pieces.push(Piece { text: part, start })
+      spans.push(Span { start, end })
     }
 
-    start += part.size + 1
+    before = part
+    start = end + 1
   }
 
-  pieces
+  spans
 }
 
 // Whether a period between these two is inside a word, as in "a.m.", "Jr.’s" or "U.S.-made".
@@ -187,7 +185,9 @@ fn is_abbreviation(before: Str, after: Str) -> Bool {
 
 // Takes off the punctuation around a word, and says how many bytes of it came first. An apostrophe
 // stays, as in "'tis" or "dogs’", unless it's one of a pair of single quotes.
-fn unwrapped(piece: Str) -> (Int, Str) {
+fn unwrapped(piece: Str) -> (Size, Str) {
+  claim result.0 + result.1.size <= piece.size
+
   (opening, word) = trimmed(piece)
   (quote, quoted) = if opening.contains("‘") {
     ("", word.strip_suffix("’"))

@@ -3,6 +3,7 @@ part of align
 
 spec fn run_end(lengths: [Size], wanted: [Size], word: Int, offset: Int) -> Int {
   claim result >= word
+  claim result == word or (result <= lengths.size and result + offset <= wanted.size)
   decreases lengths.size - word
 
   fits = 0 <= word < lengths.size
@@ -36,11 +37,6 @@ spec fn is_unfinished(lengths: [Size], wanted: [Size], slips: Int) -> Bool {
   every fewer in 0..slips {
     every offset in -fewer..=fewer { reach(lengths, wanted, fewer, offset) < lengths.size }
   }
-}
-
-// This many slips can be tried without reading past the draft or the digits.
-spec fn has_room(lengths: [Size], wanted: [Size], slips: Int) -> Bool {
-  wanted.size >= 2 * lengths.size and is_unfinished(lengths, wanted, slips)
 }
 
 // The slip starts on the frontier for `before` slips, and leads to this offset on the next.
@@ -86,8 +82,62 @@ proof fn slips_make_progress(lengths: [Size], wanted: [Size], slips: Int) {
   if slips > 0 { slips_make_progress(lengths, wanted, slips - 1) }
 }
 
+// Past the last digit nothing fits, so a reading gets as far by spelling one digit fewer.
+proof fn one_digit_fewer(lengths: [Size], wanted: [Size], slips: Int, offset: Int) {
+  require -slips <= offset <= slips, reach(lengths, wanted, slips, offset) + offset > wanted.size
+
+  claim reach(lengths, wanted, slips, offset - 1) >= reach(lengths, wanted, slips, offset)
+  decreases slips
+
+  if slips > 0
+      and offset + 1 < slips
+      and reach(lengths, wanted, slips - 1, offset + 1) + offset + 1 > wanted.size {
+    one_digit_fewer(lengths, wanted, slips - 1, offset + 1)
+  }
+}
+
+// If a reading gets through the draft by going past the last digit, so does one that ends there.
+proof fn ends_at_last_digit(lengths: [Size], wanted: [Size], slips: Int, offset: Int) {
+  require reach(lengths, wanted, slips, offset) >= lengths.size
+
+  claim reach(lengths, wanted, slips, min(offset, wanted.size - lengths.size)) >= lengths.size
+  decreases lengths.size + offset
+
+  if lengths.size + offset > wanted.size {
+    one_digit_fewer(lengths, wanted, slips, offset)
+    ends_at_last_digit(lengths, wanted, slips, offset - 1)
+  }
+}
+
+// Once the digits are used up, each extra word gets one word further.
+proof fn reach_by_extras(lengths: [Size], wanted: [Size], slips: Int) {
+  require slips >= 0, in_step(lengths, wanted, 0, wanted.size, 0)
+
+  claim reach(lengths, wanted, slips, -slips) == wanted.size + slips
+  decreases slips
+
+  if slips > 0 {
+    reach_by_extras(lengths, wanted, slips - 1)
+  } else {
+    run_covers(lengths, wanted, 0, wanted.size, 0, 0)
+  }
+}
+
+proof fn extras_come_last(lengths: [Size], wanted: [Size], slips: [Slip]) {
+  require in_step(lengths, wanted, 0, wanted.size, 0),
+    is_path(lengths, wanted, slips, 0, -slips.size)
+
+  claim every at, slip in slips { slip.kind == :extra and slip.word == wanted.size + at }
+
+  if slips.size > 0 {
+    reach_by_extras(lengths, wanted, slips.size - 1)
+    extras_come_last(lengths, wanted, slips[..slips.size - 1])
+  }
+}
+
 proof fn path_explains(lengths: [Size], wanted: [Size], slips: [Slip], offset: Int) {
-  require wanted.size >= 2 * lengths.size, -slips.size <= offset <= slips.size
+  require -slips.size <= offset <= slips.size
+  require reach(lengths, wanted, slips.size, offset) + offset <= wanted.size
   require is_path(lengths, wanted, slips, 0, offset), is_unfinished(lengths, wanted, slips.size)
 
   claim explains(

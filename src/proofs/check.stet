@@ -16,12 +16,26 @@ proof fn same_lengths(number: Number, a: Expansion, b: Expansion, count: Int) {
 }
 
 // A reading that goes past two digits for each word has more slips than there are words.
-proof fn needs_no_more_digits(draft: [Placed], number: Number, own: Expansion, other: Checked) {
-  require digits.is_exact(own, number), own.digits.size >= 2 * draft.size
+proof fn needs_no_more_digits(
+  draft: [Placed],
+  number: Number,
+  own: Expansion,
+  usable: Int,
+  other: Checked,
+) {
+  require digits.is_exact(own, number),
+    min(2 * draft.size, other.alignment.digits_spelled) <= usable <= own.digits.size
   require digits.is_exact(other.expansion, number)
   require accounts_for(other.alignment, draft, other.expansion)
 
-  claim other.alignment.slips.size > draft.size or accounts_for(other.alignment, draft, own)
+  claim other.alignment.slips.size > draft.size
+    or explains(
+      lengths_in(draft),
+      lengths_for(own.digits)[..usable],
+      other.alignment.slips,
+      draft.size,
+      other.alignment.digits_spelled,
+    )
 
   spelled = other.alignment.digits_spelled
   if spelled <= 2 * draft.size {
@@ -29,7 +43,7 @@ proof fn needs_no_more_digits(draft: [Placed], number: Number, own: Expansion, o
     later_digits_are_ignored(
       lengths_in(draft),
       lengths_for(other.expansion.digits),
-      lengths_for(own.digits),
+      lengths_for(own.digits)[..usable],
       other.alignment.slips,
       draft.size,
       spelled,
