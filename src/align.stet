@@ -30,15 +30,72 @@ pub fn Step.word(self) -> Size {
 
 // The slips in order, with the words that none of them blames in between.
 pub fn Alignment.steps(self, word_count: Size) -> List<Step> {
+  proved require every slip in @slips { slip.word < word_count }
+
+  claim result == steps_up_to(@slips, word_count)
+  claim every step in result {
+    step.word() < word_count and if step is :slip(slip) { @slips.has(slip) } else { true }
+  }
+
   var steps = List<Step>(), next: Int = 0
-  for slip in @slips {
-    for word in next..slip.word { steps.push(:fits(word)) }
+  for at, slip in @slips {
+    invariant next >= 0
+      and every end: Size { steps + fitting(next, end) == steps_up_to(@slips[..at], end) }
+
+    spec before = steps
+    for word in next..slip.word {
+      invariant steps == before + fitting(next, word)
+
+      steps.push(:fits(word))
+    }
+
     steps.push(:slip(slip))
     next = slip.word + slip.kind.words
   }
 
-  for word in next..word_count { steps.push(:fits(word)) }
+  spec before = steps
+  for word in next..word_count {
+    invariant steps == before + fitting(next, word)
+
+    steps.push(:fits(word))
+  }
+
   steps
+}
+
+// The word lengths that a step leaves in the mended poem.
+pub spec fn left_by(step: Step, lengths: [Size], wanted: [Size]) -> [Size] {
+  match step {
+    :fits(word) => if word < lengths.size { [lengths[word]] } else { [] }
+    :slip(slip) => if slip.kind != :extra and slip.digit < wanted.size {
+      [wanted[slip.digit]]
+    } else {
+      []
+    }
+  }
+}
+
+// The steps have each slip and each word once, in order, and what they leave spells the digits.
+pub proof fn steps_spell_the_digits(lengths: [Size], wanted: [Size], alignment: Alignment) {
+  require explains(lengths, wanted, alignment.slips, lengths.size, alignment.digits_spelled)
+  require every slip in alignment.slips { slip.word < lengths.size }
+
+  claim if alignment.steps(lengths.size) returns steps {
+    steps.flat_map(slips_in) == alignment.slips
+      and steps.flat_map(words_in) == range_list(0, lengths.size)
+      and steps.flat_map(step => left_by(step, lengths, wanted))
+        == wanted[..alignment.digits_spelled]
+  }
+
+  steps_follow_the_slips(lengths, wanted, alignment.slips, lengths.size, alignment.digits_spelled)
+}
+
+spec fn slips_in(step: Step) -> [Slip] {
+  if step is :slip(slip) { [slip] } else { [] }
+}
+
+spec fn words_in(step: Step) -> [Int] {
+  if step is :slip(slip) and slip.kind == :missing { [] } else { [step.word()] }
 }
 
 // The words from `from` up to `to` all fit the digits that are `offset` places on from them.

@@ -129,6 +129,17 @@ fn run(command: Command) -> u8 {
     }
   }
 
+  claim if succeeds and command is :mend(text, file, options) {
+    result == 0 and any read_text(path, _) returned draft {
+      identical(path, file?.path()) and any sheet.mend(given, target, order) returned page {
+        given == draft
+          and target == number.parse(text)
+          and order == options.count
+          and io.printed() == page.bytes
+      }
+    }
+  }
+
   match command {
     :digits(text, options) => {
       expansion = digits.expand(read_number(text), options.count)

@@ -1,5 +1,6 @@
 // The sheet that a poet works on next: the draft with its slips made good, and a blank for each
 // word that's still to write.
+import ./align { Step }
 import ./check { Checked, Order }
 import ./digits { Digit }
 import ./number { Number }
@@ -12,7 +13,7 @@ const blanks_per_line = 6
 type Slot { gap: Text, word: Text }
 
 // `ending` is what follows the last word.
-type Layout { slots: List<Slot>, ending: Text }
+type Layout { slots: List<Slot> = [], ending: Text = "" }
 
 pub fn mend(text: Str, number: Number, order: Order) -> Text {
   claim terminates
@@ -26,43 +27,65 @@ pub fn mend(text: Str, number: Number, order: Order) -> Text {
   with_last_line_ended(mended) + blank_lines(to_add)
 }
 
+// What the sheet has for a step: a word that fits, just as it was typed, or else a blank of the
+// length that's needed. It has nothing for an extra word.
+spec fn written_for(step: Step, text: Str, draft: [Placed], checked: Checked) -> [[u8]] {
+  match step {
+    :fits(word) => {
+      placed = draft.get(word) else return []
+      if 0 <= placed.start <= placed.end <= text.size {
+        [text.bytes[placed.start..placed.end]]
+      } else {
+        []
+      }
+    }
+    :slip(slip) => {
+      needed = digits.lengths_for(checked.expansion.digits).get(slip.digit) else return []
+      if slip.kind == :extra { [] } else { ["_".bytes.repeat(needed)] }
+    }
+  }
+}
+
 fn make_good(text: Str, draft: [Placed], checked: Checked) -> Layout {
   proved require check.is_reportable(checked, draft)
 
-  var slots = List<Slot>(), gap = "", done = 0
-  for step in checked.alignment.steps(draft.size) {
-    placed = draft[step.word()]
-    gap.add(cut_out(text, done, placed.start))
-    done = placed.end
-    match step {
-      :fits(_) => slots.push(Slot {
-        gap: replace(edit gap, ""),
-        word: cut_out(text, placed.start, placed.end),
-      })
-      :slip(slip) => match slip.kind {
-        :wrong_length => slots.push(Slot {
-          gap: replace(edit gap, ""),
-          word: blank(checked.letters_at(slip.digit)),
-        })
-        :missing => {
-          slots.push(Slot {
-            gap: replace(edit gap, " "),
-            word: blank(checked.letters_at(slip.digit)),
-          })
+  claim result.slots.map(slot => slot.word.bytes)
+    == checked.alignment.steps(draft.size).flat_map(step => written_for(step, text, draft, checked))
 
-          done = placed.start
-        }
-        :extra => if text.get(done) == ' ' {
-          done += 1
-        } else if gap.ends_with(" ") {
-          _ = gap.pop()
-        }
+  steps = checked.alignment.steps(draft.size)
+  var layout = Layout {}, done = 0
+  for at, step in steps {
+    invariant layout.slots.map(slot => slot.word.bytes)
+      == steps[..at].flat_map(earlier => written_for(earlier, text, draft, checked))
+
+    placed = draft[step.word()]
+    layout.ending.add(cut_out(text, done, placed.start))
+    done = placed.end
+    :slip(slip) = step else {
+      layout.add(cut_out(text, placed.start, placed.end))
+      continue
+    }
+
+    match slip.kind {
+      :wrong_length => layout.add(blank(checked.letters_at(slip.digit)))
+      :missing => {
+        layout.add(blank(checked.letters_at(slip.digit)))
+        layout.ending.push(' ')
+        done = placed.start  // This word has a step of its own to come.
+      }
+      :extra => if text.get(done) == ' ' {
+        done += 1
+      } else if layout.ending.ends_with(" ") {
+        _ = layout.ending.pop()
       }
     }
   }
 
-  Layout { slots, ending: gap + cut_out(text, done, text.size) }
+  layout.ending.add(cut_out(text, done, text.size))
+  layout
 }
+
+fn Layout.add(edit self, word: Str) { @slots.push(Slot { gap: replace(edit @ending, ""), word }) }
 
 fn blank(letters: Size) -> Text { "_".repeat(letters) }
 

@@ -213,3 +213,49 @@ pub proof fn mending_spells_the_digits(
     )
   }
 }
+
+spec fn fitting(from: Int, to: Size) -> [Step] {
+  decreases to
+
+  if to <= from or to == 0 { [] } else { fitting(from, to - 1) + [Step.fits(to - 1)] }
+}
+
+spec fn steps_up_to(slips: [Slip], end: Size) -> [Step] {
+  last = slips.last() else return fitting(0, end)
+  steps_up_to(slips[..slips.size - 1], last.word)
+    + [Step.slip(last)]
+    + fitting(last.word + last.kind.words, end)
+}
+
+proof fn fitting_words_stay(lengths: [Size], wanted: [Size], from: Int, to: Size, offset: Int) {
+  require in_step(lengths, wanted, from, to, offset)
+
+  claim fitting(from, to).flat_map(slips_in) == []
+  claim fitting(from, to).flat_map(words_in) == range_list(from, to)
+  claim fitting(from, to).flat_map(step => left_by(step, lengths, wanted))
+    == wanted[from + offset..to + offset]
+  decreases to
+
+  if to > from { fitting_words_stay(lengths, wanted, from, to - 1, offset) }
+}
+
+proof fn steps_follow_the_slips(
+  lengths: [Size],
+  wanted: [Size],
+  slips: [Slip],
+  word: Size,
+  digit: Int,
+) {
+  require explains(lengths, wanted, slips, word, digit)
+
+  claim steps_up_to(slips, word).flat_map(slips_in) == slips
+  claim steps_up_to(slips, word).flat_map(words_in) == range_list(0, word)
+  claim steps_up_to(slips, word).flat_map(step => left_by(step, lengths, wanted)) == wanted[..digit]
+
+  if slips.last() is some(last) {
+    steps_follow_the_slips(lengths, wanted, slips[..slips.size - 1], last.word, last.digit)
+    fitting_words_stay(lengths, wanted, last.word + last.kind.words, word, digit - word)
+  } else {
+    fitting_words_stay(lengths, wanted, 0, word, 0)
+  }
+}
