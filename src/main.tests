@@ -339,6 +339,37 @@ test "one mistake anywhere in a poem is at most one slip" (
 
 type Amount = Int where 1 <= it <= 70
 
+// The order may be shorter or longer than what the poet sets out to write.
+test "a poet who follows the report, or fills in the sheet, fills the order" (
+  target: Target,
+  strokes: [Stroke],
+  order: Amount,
+) with scenarios {
+  number = target.text()
+  with_tool(() => {
+    wanted = first_lengths(number, order)
+    var draft = Draft(strokes, first_lengths(number, strokes.size))
+    typed = draft.text()
+    checked = run_command("check {number} -n {order}", input: typed)
+    expect checked.exit_code == if draft.lengths() == wanted { 0 } else { 1 }
+
+    lines = checked.stdout.lines()
+    slips = lines.filter(line => line.starts_with("line "))
+    for slip in slips { draft.follow(slip, letters => poet.spell(letters, :plain)) }
+
+    count = draft.lengths().size
+    expect draft.lengths() == wanted[..count]
+    var ending: List<Text> = ["Ordered: {order}. Blanks to fill: 0. Words to add: {order - count}."]
+    next = wanted[count..].first_items(5).map(letters => "{letters}")
+    if not next.is_empty() { ending.push("Next word lengths: {next.join(" ")}") }
+    expect lines[slips.size + 1..].join("\n") == ending.join("\n")
+
+    sheet = run_command("mend {number} -n {order}", input: typed).stdout
+    expect run_command("check {number} -n {order}", input: sheet.replace("_", "a")).exit_code == 0
+    expect run_command("mend {number} -n {order}", input: sheet) == CommandResult { stdout: sheet }
+  })
+}
+
 // Either option may be left out.
 test "the pattern, filled in with letters, passes the check" (
   target: Target,

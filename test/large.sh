@@ -5,10 +5,14 @@ set -eu
 number=sqrt:1990-07-14
 
 # Checks a draft, and expects this exit code and a line of the report that starts with this text.
+# Any more arguments are options.
 expect_check() {
+  draft=$1 expected_code=$2 line=$3
+  shift 3
   code=0
-  "$PROGRAM" check "$number" "$1" --words list > out || code=$?
-  [ "$code" = "$2" ] && grep -q "^$3" out || { echo "$1: exit code $code"; tail -n 5 out; exit 1; }
+  "$PROGRAM" check "$number" "$draft" --words list "$@" > out || code=$?
+  [ "$code" = "$expected_code" ] && grep -q "^$line" out ||
+    { echo "$draft: exit code $code"; tail -n 5 out; exit 1; }
 }
 
 # 100,000 different words, of 5 to 10 letters.
@@ -47,3 +51,16 @@ expect_mended mixed
 # The alignment's worst case, where no word fits any digit.
 head -n 3000 poem | sed 's/.*/unpronounceable/' > none_fit
 expect_check none_fit 1 '3,000 slips\.'
+
+# The sheet for those 300 slips and 2,000 more words, once it's filled in, is the whole poem.
+"$PROGRAM" mend "$number" mixed -n 12000 > sheet
+"$PROGRAM" mend "$number" sheet -n 12000 | cmp - sheet
+expect_check sheet 1 'Ordered: 12000. Blanks to fill: 2200. Words to add: 0.' -n 12000
+tr _ a < sheet > filled
+expect_check filled 0 'In step. The poem spells' -n 12000
+
+# A draft on one line, which goes on for 3,000 words past its order.
+tr '\n' ' ' < poem > too_long
+expect_check too_long 1 '3,000 slips\.' -n 7000
+head -n 7000 poem | tr '\n' ' ' > ordered
+"$PROGRAM" mend "$number" too_long -n 7000 | cmp - ordered

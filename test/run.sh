@@ -38,4 +38,5 @@ if [ -w /dev/full ]; then
   printf 'I knew a bird\n' > draft
   expect_exit 2 sh -c '"$PROGRAM" check sqrt:2 draft > /dev/full'
   expect_text err 'the output is incomplete'
+  expect_exit 2 sh -c '"$PROGRAM" mend sqrt:2 draft -n 6 > /dev/full'
 fi
