@@ -2,7 +2,7 @@
 
 `poem` helps to write poems in which each word's length is the next digit of a customer's number,
 with a ten-letter word for 0. It prints the digits or a blank pattern, finds the slips in a draft,
-and suggests words from your own list.
+suggests words from your own list, and helps to work a poem up to the length that was ordered.
 
 Build it with `stet build`, which writes tmp/main. The examples call that program `poem`.
 
@@ -39,27 +39,63 @@ it has slips. Every command exits with 2 for a bad argument or a file that it ca
   closest in spelling to the one they'd replace come first, and otherwise they keep your order.
   `--suggestions N` shows up to N for each slip, in place of 5.
 
+## Working up to an order
+
+Say that a customer orders 18 words. Write what you have, with underscores for any word that you
+haven't found yet, and give `-n 18` to `mend`. It prints a sheet: your draft with each slip made good,
+and a blank for every word that's still to write. It changes no file, so save the sheet under a new
+name, as with `> sheet.txt`.
+
+    $ poem mend sqrt:1990-07-14 demo/draft.txt -n 18
+    Rain sang across a footbridge
+    as _ waited for a midnight ______,
+    watching silver fish
+    ______ __ _________
+
+Type over the blanks in any order, and run `check` with the same `-n` to see what's left. In
+demo/sheet.txt, all but one are filled.
+
+    $ poem check sqrt:1990-07-14 demo/sheet.txt -n 18 --words demo/words.txt
+    line 2, word 7: a blank of 6 letters is still to fill
+      try: harbor, shadow, strain, trains, window
+    In step, but unfinished.
+    Ordered: 18. Blanks to fill: 1. Words to add: 0.
+
+With `-n` (or `--count`), `check` exits with 0 only for a finished poem, which has no slips, no blanks
+and no words to add. A blank counts as a word of as many letters as it has underscores, so you can
+also check a half-filled `pattern`. Without `-n`, underscores are skipped. `mend` needs `-n`, reads
+its draft as `check` does, and exits with 0 whatever the slips. NOTES.md has the finer rules.
+
+## Speed
+
 There's no limit on length. A poem of 10,000 words with a hundred slips is checked in under a second,
 and one of 100,000 words in about ten. A draft that's mostly slips is slower: about 5 seconds for
 10,000 words, and 35 for 30,000. Each slip searches the whole word list, which takes about a second
-for a hundred slips and 400,000 words.
+for a hundred slips and 400,000 words. Each blank searches it too, and words past the order count as
+slips. `mend` takes up to about twice as long as `check` does on the finished poem.
 
 ## What's proved
 
 These hold for every input, whenever the program gives an answer. The proofs take the split of a line
-into words, which characters are letters, and which spellings are one word, as given.
+into words and blanks, which characters are letters, and which spellings are one word, as given.
 
 - **Digits.** A number that's accepted is made of the digits that you typed. The digits of its
   fraction or root are exact and cut off, never rounded, and asking for more changes none of the
   earlier ones. `digits` prints just those digits, with the point in its place.
-- **Passing.** A draft has no slips just when each word has its digit's length, with ten letters for
-  0. Every word of every line is checked, in order, and is given its own line and place.
+- **Passing.** A draft passes just when each word has its digit's length, with ten letters for 0.
+  With `-n N`, it also has to have exactly N words, and no blank. Every word of every line is checked,
+  in order, and is given its own line and place.
 - **Mending.** If you mend the slips that are found, with any words of the right lengths, the poem
-  passes. No smaller set of slips would account for the draft, however far along the digits it went.
-- **One missing word.** Taking one word out of a poem that passes gives one slip, a missing word,
-  unless what's left still passes.
+  has no slips. No smaller set of slips would account for the draft, however far along the digits it
+  went. With `-n N`, that's among readings of up to N digits, and no other is ever chosen.
+- **One missing word.** Taking one word out of a poem that has no slips gives one slip, a missing
+  word, unless what's left is still in step.
+- **The sheet.** `mend` prints the sheet for the text that it read, and the number and `-n` that you
+  gave. The step that lays it out keeps each word or blank that the check didn't blame, in order, and
+  has a blank of the needed length for each that's wrong or missing. Finding a word's bytes in the
+  draft, and the rest of making the sheet, are only tested.
 - **The report.** `check` prints the report for the text that it read and the number that you gave,
-  and its exit code is 0 just when there are no slips. The proof stops at the report's wording.
+  and its exit code is 0 just when the poem passes. The proof stops at the report's wording.
 - **Suggestions.** Each word that's picked for a slip is from the list, and has the number of letters
   that its digit needs. A missing or wrong word gets none only if no listed word has that many.
   The list keeps each of your words once, however often it was typed.
@@ -69,12 +105,20 @@ into words, which characters are letters, and which spellings are one word, as g
 It's also proved that working out the digits, the slips and the text to print always comes to an end,
 and that no index in this program's own code is out of range, and no sum overflows.
 
+Two things are checked on every call instead, and would stop the program if they failed: that a text
+is cut in order and between characters, and that each two neighbors on a sheet read back as they are.
+
 ## What's only tested
 
 - The wording of the report, so that it names each slip that was found, with the right place, lengths
   and suggestions. A test writes random drafts, mends them from the printed report alone, and expects
   them to pass. A script does the same for 10,000 words and 300 slips.
-- Splitting text into words, which characters count as letters, and which spellings are one word.
+- The report's lines for blanks, with their suggestions, and its counts of what's left to write.
+- That a sheet passes once its blanks are typed over, keeps your other words and punctuation, and is
+  unchanged by mending it again. Tests try random drafts, and every draft of five characters from
+  among six that the rules look at. A script tries 12,000 words.
+- Splitting text into words and blanks, which characters count as letters, and which spellings are
+  one word.
 - That the suggestions come from the file that you named, are in order, and don't repeat.
 - Which numbers and dates are accepted, and the "…" after digits that stop short of the point.
 - The pattern's line breaks, and the digits below its blanks.

@@ -442,8 +442,10 @@ test "the README's examples print what it shows" with scenarios {
   with_tool(() => {
     for (name, bytes) in demo { write_file("demo/{name}", bytes) }
     for example in examples {
+      has_work_left =
+        example.output.contains("Once mended") or example.output.contains("unfinished")
       expect run_command(example.command) == CommandResult {
-        exit_code: if example.output.contains("Once mended") { 1 } else { 0 },
+        exit_code: if has_work_left { 1 } else { 0 },
         stdout: "{example.output.trim_end()}\n",
       }
     }
