@@ -183,6 +183,7 @@ pub fn align(lengths: [Size], wanted: [Size]) -> Alignment {
   start = Frontier { slips: 0, words: [read_on(lengths, wanted, 0, 0)] }
   var frontier = start
   loop {
+    // The prover can find these, but they say why the first reading to finish has the fewest slips.
     invariant is_frontier(lengths, wanted, frontier)
     invariant is_unfinished(lengths, wanted, frontier.slips)
     invariant frontier.slips <= lengths.size
@@ -200,7 +201,6 @@ pub fn align(lengths: [Size], wanted: [Size]) -> Alignment {
         }
       } by {
         reach_by_extras(lengths, wanted, lengths.size - wanted.size)
-        prove offset == -slips.size
         extras_come_last(lengths, wanted, slips)
       }
 

@@ -116,11 +116,7 @@ proof fn reach_by_extras(lengths: [Size], wanted: [Size], slips: Int) {
   claim reach(lengths, wanted, slips, -slips) == wanted.size + slips
   decreases slips
 
-  if slips > 0 {
-    reach_by_extras(lengths, wanted, slips - 1)
-  } else {
-    run_covers(lengths, wanted, 0, wanted.size, 0, 0)
-  }
+  if slips > 0 { reach_by_extras(lengths, wanted, slips - 1) }
 }
 
 proof fn extras_come_last(lengths: [Size], wanted: [Size], slips: [Slip]) {
@@ -129,10 +125,7 @@ proof fn extras_come_last(lengths: [Size], wanted: [Size], slips: [Slip]) {
 
   claim every at, slip in slips { slip.kind == :extra and slip.word == wanted.size + at }
 
-  if slips.size > 0 {
-    reach_by_extras(lengths, wanted, slips.size - 1)
-    extras_come_last(lengths, wanted, slips[..slips.size - 1])
-  }
+  if slips.size > 0 { extras_come_last(lengths, wanted, slips[..slips.size - 1]) }
 }
 
 proof fn path_explains(lengths: [Size], wanted: [Size], slips: [Slip], offset: Int) {
@@ -149,7 +142,6 @@ proof fn path_explains(lengths: [Size], wanted: [Size], slips: [Slip], offset: I
   )
 
   if slips.last() is some(last) {
-    slips_make_progress(lengths, wanted, slips.size - 1)
     path_explains(lengths, wanted, slips[..slips.size - 1], last.digit - last.word)
     run_is_in_step(lengths, wanted, last.word + last.kind.words, offset)
   }
@@ -175,6 +167,8 @@ proof fn reach_is_furthest(lengths: [Size], wanted: [Size], slips: [Slip], word:
   offset = digit - word
   if slips.last() is some(last) {
     reach_is_furthest(lengths, wanted, slips[..slips.size - 1], last.word, last.digit)
+
+    // The prover can do without this step, but it's why only the furthest reading has to be kept.
     wrong_length = reach(lengths, wanted, slips.size - 1, offset) + 1
     missing = reach(lengths, wanted, slips.size - 1, offset - 1)
     extra = reach(lengths, wanted, slips.size - 1, offset + 1) + 1
