@@ -5,6 +5,8 @@
   in "a.m". That underscore is a stray one. For the same reason "_._" is one blank of two letters.
 - **Should underscores for emphasis ever be a blank?** Here those in "_song_" are stray, but the last
   one in "_song._" is a blank, since a word could stand after the period.
+- **May an extra word take a space from an indent?** Here it does if it starts the line and has no
+  space directly after it, as in "  oh, sea", since the rule for extra words then takes the one before.
 - **How should the sheet end the lines that it adds to a CR LF draft?** Here with LF, as in a pattern.
 
 ## Rules that must always hold
