@@ -1,13 +1,11 @@
 # Notes
 
 ## Open questions
-- **Is "I._" a word and a blank?** Here it isn't, since a letter typed there would make one word, as
-  in "a.m". That underscore is a stray one. For the same reason "_._" is one blank of two letters.
-- **Should underscores for emphasis ever be a blank?** Here those in "_song_" are stray, but the last
-  one in "_song._" is a blank, since a word could stand after the period.
-- **May an extra word take a space from an indent?** Here it does if it starts the line and has no
-  space directly after it, as in "  oh, sea", since the rule for extra words then takes the one before.
-- **How should the sheet end the lines that it adds to a CR LF draft?** Here with LF, as in a pattern.
+- **What should the sheet do with a `#` that mending leaves at the start of a line?** Taking the extra
+  "oh" out of "oh #song" would turn the line into a note, and lose "song". Here a space goes before the
+  `#`, even if no word follows it.
+- **May a note hold bytes that aren't UTF-8?** Here it may not. The encoding is the whole file's, so
+  such a draft can't be read, and gives 2 as it did before there were notes.
 
 ## Rules that must always hold
 1. The digits are my number's own: exact, and cut off, never rounded.
@@ -23,6 +21,8 @@
    nothing.
 10. With `-n N`, a poem passes only if it has exactly N words, each of its digit's length, and no
     blank.
+11. Whatever I write after a note's `#`, the report and the exit code of `check` are the same.
+12. Every note of my draft is on its sheet, byte for byte and in the same order.
 
 ## Other rules
 
@@ -56,6 +56,13 @@
 - Single quotes around one word aren't part of it. A lone one is taken for an apostrophe, as in
   "'tis" or "dogs’", and is printed with the word.
 
+### Notes in a draft
+- A line whose very first character is `#` is a note, and has no words and no blanks. One byte order
+  mark at the start of the file doesn't count as a character. Any other `#` is punctuation.
+- A note runs to the next LF, so a lone CR or a soft line break doesn't end it. It counts as a line in
+  a slip's line number.
+- A draft of notes alone has no words. The word list has no notes.
+
 ### Slips
 - Without `-n`, a poem may stop at any digit. So a missing last word isn't a slip, nor is any gap that
   leaves the rest in step, and a draft with no words exits with 0. `-n` is the answer to both.
@@ -72,6 +79,10 @@
 - Underscores that stand where a word could, with no letter, are a blank, as long as its number of
   underscores. It's numbered, quoted and aligned as a word, so it can be wrong or extra. Other
   underscores are stray, and count for nothing. Without `-n`, they all are.
+- In "I._" the underscore is stray, since a letter typed there would make one word, as in "a.m". For
+  the same reason "_._" is one blank of two letters.
+- The underscores in "_song_" are stray, but the last one in "_song._" is a blank, since a word could
+  stand after the period.
 - A blank that fits is no slip, but is listed among the slips in reading order, after any word that's
   missing before it. One that fits or is wrong gets a missing word's suggestions.
 - "In step, but unfinished." replaces the "In step" line while a blank or a word remains to write.
@@ -85,9 +96,13 @@
 - A wrong word or blank becomes a blank of the needed length. A missing word's blank, and a space, go
   directly before the next word, even inside its quotes or brackets.
 - An extra word or blank goes with one space directly after it, or else one directly before it. Each
-  of several in a row takes a space of its own. A tab or a no-break space is never taken.
-- Words to add become blanks on new lines after the draft, six to a line, each line ended. With
-  nothing to add, a last line that wasn't ended stays so.
+  of several in a row takes a space of its own. A tab or a no-break space is never taken. The space
+  before it may be an indent's, as in "  oh, sea".
+- Words to add become blanks on new lines after the whole draft, even if it ends in a note. They're
+  six to a line, and each line ends in LF, even in a CR LF draft. With nothing to add, a last line
+  that wasn't ended stays so.
+- Each note stays on its line, and no other line becomes one: a space goes before a `#` that would now
+  be a line's first character.
 - Where a period would now join two words, a space goes after it. Stray underscores are dropped only
   where they would now be a blank, or part of one.
 - It exits with 0 whatever the draft's slips, or with 2 for a bad argument, an unreadable draft or no
