@@ -6,6 +6,7 @@ import io
 import system
 import ./check
 import ./digits
+import ./notes
 import ./number { Number }
 import ./pattern
 import ./report
@@ -80,10 +81,11 @@ fn print(text: Str) {
 }
 
 fn run_check(target: Number, file: Path?, options: CheckOptions) -> u8 {
-  // The draft that's checked is the one that was read.
+  // The draft that's checked is the one that was read, without the text of its notes.
   claim before check.check(draft, against, order) {
     against == target and order == options.count and any read_text(path, _) returned text {
-      identical(path, file) and draft == words.read_draft(text, with_blanks: order is not none)
+      identical(path, file)
+        and draft == words.read_draft(notes.emptied(text), with_blanks: order is not none)
     }
   }
 
@@ -103,7 +105,8 @@ fn run_check(target: Number, file: Path?, options: CheckOptions) -> u8 {
     suggesting = report.Suggesting { list, limit: options.suggestions }
   }
 
-  draft = words.read_draft(read_text(file, "the draft"), with_blanks: options.count is not none)
+  poem = notes.emptied(read_text(file, "the draft"))
+  draft = words.read_draft(poem, with_blanks: options.count is not none)
   checked = check.check(draft, target, options.count)
   print(report.write(draft, checked, suggesting))
   if checked.passes(draft) { 0 } else { exit_unfinished }

@@ -209,6 +209,57 @@ test "without an order, underscores are skipped" with scenarios {
   })
 }
 
+test "check finds no words in a note, and any other # is punctuation" with scenarios {
+  in_step = CommandResult {
+    stdout: "In step. The poem spells 1.414213\nNext word lengths: 5 6 2 3 7\n",
+  }
+
+  with_tool(() => {
+    write_file(
+      "draft.txt",
+      "# For Anna, on her birthday\nI knew a song\nof a sea\n#Market Street, 7 January\n",
+    )
+    expect run_command("check sqrt:2 draft.txt") == in_step
+    expect run_command("check sqrt:2", input: "I knew a #song\n  # of a sea\n") == in_step
+  })
+}
+
+test "notes count in line numbers, and the word list has none" with scenarios {
+  with_tool(() => {
+    write_file("words.txt", "# sea words\nsky\n")
+    draft = "# For Anna\n\nI knew a song\n# try a rhyme here\nof a seas\nunder bright\n"
+    expect run_command("check sqrt:2 -w words.txt", input: draft) == unfinished([
+      "line 5, word 3: \"seas\" has 4 letters, but needs 3",
+      "  try: sea, sky",
+      "1 slip. Once mended, the poem spells 1.41421356",
+      "Next word lengths: 2 3 7 3 10",
+    ])
+  })
+}
+
+test "check finds no blanks in a note" with scenarios {
+  with_tool(() => {
+    draft = "\u{feff}# For ______\r\nHow I wish\r\n#\r\nto remember\r\n# Signed: ____\r\n"
+    expect run_command("check 22/7 -n 5", input: draft) == CommandResult {
+      stdout: "In step. The poem spells 3.1428\nOrdered: 5. Blanks to fill: 0. Words to add: 0.\n",
+    }
+  })
+}
+
+test "a draft of notes alone has no words" with scenarios {
+  with_tool(() => {
+    draft = "# For Anna\n# not begun yet"
+    expect run_command("check sqrt:2 -n 3", input: draft) == unfinished([
+      "The draft has no words yet.",
+      "Ordered: 3. Blanks to fill: 0. Words to add: 3.",
+      "Next word lengths: 1 4 1",
+    ])
+
+    expect run_command("check sqrt:2", input: draft)
+      == CommandResult { stdout: "The draft has no words yet.\nNext word lengths: 1 4 1 4 2\n" }
+  })
+}
+
 test "mend prints the sheet, and leaves the draft as it was" with scenarios {
   draft = """
     Rain sang across a footbridge
@@ -367,6 +418,27 @@ test "a poet who follows the report, or fills in the sheet, fills the order" (
     sheet = run_command("mend {number} -n {order}", input: typed).stdout
     expect run_command("check {number} -n {order}", input: sheet.replace("_", "a")).exit_code == 0
     expect run_command("mend {number} -n {order}", input: sheet) == CommandResult { stdout: sheet }
+  })
+}
+
+// Each line of the poem has a note above it, or else an empty line.
+test "whatever a note says, the report is that for an empty line" (
+  target: Target,
+  strokes: [Stroke],
+  order: Amount?,
+  remarks: [Text?],
+) with scenarios {
+  number = target.text()
+  command = "check {number} -w words{order.map(n => " -n {n}") else ""}"
+  with_tool(() => {
+    var noted = "", plain = ""
+    for at, line in Draft(strokes, first_lengths(number, strokes.size)).text().lines() {
+      if remarks.get(at) is some(some(remark)) { noted.add("#{remark.replace("\n", " __ ")}") }
+      noted.add("\n{line}\n")
+      plain.add("\n{line}\n")
+    }
+
+    expect run_command(command, input: noted) == run_command(command, input: plain)
   })
 }
 
