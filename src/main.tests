@@ -286,6 +286,33 @@ test "mend prints the sheet, and leaves the draft as it was" with scenarios {
   })
 }
 
+test "mend prints each note where it stood, and adds words after the whole draft" with scenarios {
+  draft = """
+    # The Footbridge  (for ____)
+    Rain sang across a footbridge
+    as waited for a midnight train,
+    # too _sad._ perhaps?
+    watching the silver fish
+    # Market Street
+    """
+  expected = """
+    # The Footbridge  (for ____)
+    Rain sang across a footbridge
+    as _ waited for a midnight ______,
+    # too _sad._ perhaps?
+    watching silver fish
+    # Market Street
+    ______ __ _________
+
+    """
+  with_tool(() => {
+    expect run_command("mend sqrt:1990-07-14 -n 18", input: draft)
+      == CommandResult { stdout: expected }
+    expect run_command("mend sqrt:2 -n 8", input: "# For Anna\n")
+      == CommandResult { stdout: "# For Anna\n_ ____ _ ____ __ _\n___ _____\n" }
+  })
+}
+
 test "mend refuses a bad argument, an unreadable draft or no order" with scenarios {
   with_tool(() => {
     for command in ["mend sqrt:2", "mend sqrt:2 -n 0", "mend 1/0 -n 4", "mend sqrt:2 lost -n 4"] {

@@ -9,8 +9,30 @@ fn is_note(at: Int, line: Str) -> Bool {
 
 // Leaves just the "#" of each note, which is no word, so that every line keeps its number.
 pub fn emptied(draft: Str) -> Text {
-  lines = draft.split('\n').list()
-  List
-    .filled_by(lines.size, at => if is_note(at, lines[at]) { "#" } else { "{lines[at]}" })
-    .join("\n")
+  written = draft.split('\n').list()
+  lines = List.filled_by(written.size, at => {
+    if is_note(at, written[at]) { "#" } else { "{written[at]}" }
+  })
+
+  lines.join("\n")
+}
+
+// Returns the sheet with each of the draft's notes on its line again. Mending can leave a "#" at
+// the start of another line, as in "oh #song", and a space then keeps that from being a note.
+pub fn put_back(draft: Str, sheet: Str) -> Text {
+  written = draft.split('\n').list()
+  mended = sheet.split('\n').list()
+  if mended.size < written.size { panic("mending takes out no line") }
+
+  lines = List.filled_by(mended.size, at => {
+    if written.get(at) is some(line) and is_note(at, line) { return "{line}" }
+    if is_note(at, mended[at]) { with_space_before_mark(mended[at]) } else { "{mended[at]}" }
+  })
+
+  lines.join("\n")
+}
+
+fn with_space_before_mark(line: Str) -> Text {
+  (before, some(after)) = line.cut('#') else return line
+  "{before} #{after}"
 }

@@ -3,6 +3,7 @@
 import ./align { Step }
 import ./check { Checked, Order }
 import ./digits { Digit }
+import ./notes
 import ./number { Number }
 import ./pattern
 import ./words { Placed, cut_out }
@@ -18,6 +19,11 @@ type Layout { slots: List<Slot> = [], ending: Text = "" }
 pub fn mend(text: Str, number: Number, order: Order) -> Text {
   claim terminates
 
+  notes.put_back(text, mend_poem(notes.emptied(text), number, order))
+}
+
+// The notes have been emptied, so nothing here can alter what they say.
+fn mend_poem(text: Str, number: Number, order: Order) -> Text {
   draft = words.read_draft(text, with_blanks: true)
   checked = check.check(draft, number, order)
   mended = make_good(text, draft, checked).text()

@@ -66,11 +66,43 @@ test "a loose accent that would merge with the sign before it is left alone" {
   expect sheet("2", "'=\u{338}__'") == "'=\u{338}__'"
 }
 
+test "a note stays byte for byte, whatever is mended around it" {
+  note = each("#", "# __ I._ _sad._ \r", "#\u{fb01}ne\rcafe\u{301}\u{1b}. ")
+  expect sheet("14", "\u{feff}{note}\nknew\n{note}") == "\u{feff}{note}\n_ knew\n{note}"
+  expect sheet("14", "I\n{note}\nsparrow, knew") == "I\n{note}\n, knew"
+  expect sheet("33", "sea.sparrow -1\n{note}\nsky") == "sea. -1\n{note}\nsky"
+  expect sheet("14", "I\n{note}") == "I\n{note}\n____\n"
+}
+
+test "a space goes before a # that would now start a note" {
+  expect sheet("14", "I\noh #song") == "I\n #song"
+  expect sheet("14", "I\n sparrow,#song") == "I\n,#song"
+  expect sheet("14", "I\n_#sparrow") == "I\n #____"
+  expect sheet("14", "I\n_oh_# song") == "I\n # song"
+  expect sheet("1", "I\noh #1") == "I\n #1"
+  expect sheet("4", each("\u{feff}oh #song", "oh \u{feff}#song")) == "\u{feff} #song"
+  expect sheet("14", "I\noh \u{feff}#song") == "I\n\u{feff}#song"
+}
+
+// Each note, with its place among the lines.
+fn notes_of(text: Str) -> List<(Int, Text)> {
+  var found = List<(Int, Text)>()
+  for at, line in text.trim_prefix("\u{feff}").split('\n').list() {
+    if line.starts_with("#") { found.push((at, line)) }
+  }
+
+  found
+}
+
 // All that a sheet has to be, whatever the draft.
 fn expect_good_sheet(text: Str, target: Number, order: Order) {
   page = mend(text, target, order)
   expect mend(page, target, order) == page
+  expect notes_of(page) == notes_of(text)
+  expect_good_poem(notes.emptied(text), notes.emptied(page), target, order)
+}
 
+fn expect_good_poem(text: Str, page: Str, target: Number, order: Order) {
   on_page = words.read_draft(page, with_blanks: true)
   var filled = copy page.bytes
   for placed in on_page.filter(placed => placed.word.is_blank()) {
@@ -122,7 +154,7 @@ test "however letters and marks are mixed, the sheet is good" (
   first: Short,
   rest: [Short],
 ) {
-  keyboard = "aaaB\u{fb01}___....--''‘’(,1\u{301}\u{2bc}\r\n   ".char_list()
+  keyboard = "aaaB\u{fb01}___....--''‘’(,1\u{301}\u{2bc}\u{feff}##\r\n\n   ".char_list()
   text = keys.map(key => "{keyboard[Int(key) % keyboard.size]}").join("")
   lengths = "{first}{rest.map(length => "{length}").join("")}"
   expect_good_sheet(text, number.parse(lengths), lengths.size)
@@ -141,4 +173,12 @@ test "the sheet is good for every draft of five keys that the rules look at" {
   set_time_limit(120s)
   lengths = each("1", "2", "11", "21", "121")
   for text in texts_of(5, "a_.-' ") { expect_good_sheet(text, number.parse(lengths), lengths.size) }
+}
+
+test "the sheet is good for every draft of five keys that can make a note" {
+  set_time_limit(120s)
+  lengths = each("1", "2", "12")
+  for text in texts_of(5, "a_#\u{feff}\n ") {
+    expect_good_sheet(text, number.parse(lengths), lengths.size)
+  }
 }
