@@ -1,14 +1,36 @@
 // A draft's notes, such as its title. They're lines that are no part of the poem.
 import ./words { byte_order_mark }
 
+// A line's very first character is "#", apart from a byte order mark at the start of the file.
+spec fn starts_note(at: Int, line: [u8]) -> Bool {
+  line.starts_with("#") or (at == 0 and line.starts_with("\u{feff}#"))
+}
+
+spec fn lines_in(text: [u8]) -> [[u8]] { text.parts('\n') }
+
+// The note on this line of a text, if it has one there.
+pub spec fn note_at(text: [u8], at: Int) -> [u8]? {
+  line = try lines_in(text).get(at)
+  if starts_note(at, line) { line } else { none }
+}
+
 // `at` counts a draft's lines from 0.
 fn is_note(at: Int, line: Str) -> Bool {
+  claim result == starts_note(at, line)
+
   typed = if at == 0 { line.trim_prefix(byte_order_mark) } else { line }
   typed.starts_with("#")
 }
 
 // Leaves just the "#" of each note, which is no word, so that every line keeps its number.
 pub fn emptied(draft: Str) -> Text {
+  claim lines_in(result).size == lines_in(draft).size
+  claim every at, line in lines_in(draft) {
+    lines_in(result)[at] == if starts_note(at, line) { "#".bytes } else { line }
+  }
+
+  claim terminates
+
   written = draft.split('\n').list()
   lines = List.filled_by(written.size, at => {
     if is_note(at, written[at]) { "#" } else { "{written[at]}" }
@@ -17,9 +39,21 @@ pub fn emptied(draft: Str) -> Text {
   lines.join("\n")
 }
 
+// Two drafts that differ only in what their notes say are checked as the same text.
+pub proof fn what_notes_say_is_ignored(a: Str, b: Str) {
+  require lines_in(a).size == lines_in(b).size
+  require every at, line in lines_in(a) {
+    line == lines_in(b)[at] or (starts_note(at, line) and starts_note(at, lines_in(b)[at]))
+  }
+
+  claim emptied(a) == emptied(b)
+}
+
 // Returns the sheet with each of the draft's notes on its line again. Mending can leave a "#" at
 // the start of another line, as in "oh #song", and a space then keeps that from being a note.
 pub fn put_back(draft: Str, sheet: Str) -> Text {
+  claim every at: Int { note_at(result, at) == note_at(draft, at) }
+
   written = draft.split('\n').list()
   mended = sheet.split('\n').list()
   if mended.size < written.size { panic("mending takes out no line") }

@@ -17,6 +17,8 @@ type Slot { gap: Text, word: Text }
 type Layout { slots: List<Slot> = [], ending: Text = "" }
 
 pub fn mend(text: Str, number: Number, order: Order) -> Text {
+  // The sheet has the draft's notes, byte for byte and on the same lines, and no others.
+  claim every at: Int { notes.note_at(result, at) == notes.note_at(text, at) }
   claim terminates
 
   notes.put_back(text, mend_poem(notes.emptied(text), number, order))
