@@ -64,3 +64,11 @@ tr '\n' ' ' < poem > too_long
 expect_check too_long 1 '3,000 slips\.' -n 7000
 head -n 7000 poem | tr '\n' ' ' > ordered
 "$PROGRAM" mend "$number" too_long -n 7000 | cmp - ordered
+
+# With a note above each of their lines, the 300 slips get the same sheet, and every note is on it.
+awk '{ print "# note " NR ", too _sad._ ___"; print }' mixed > noted
+expect_check noted 1 '300 slips\.'
+"$PROGRAM" mend "$number" noted -n 12000 > noted_sheet
+grep -v '^#' noted_sheet | cmp - sheet
+grep -n '^#' noted > notes
+grep -n '^#' noted_sheet | cmp - notes
