@@ -34,10 +34,10 @@ it has slips. Every command exits with 2 for a bad argument or a file that it ca
 - **Words** are separated by spaces, long dashes, `--`, an ellipsis or any of `. , ; : ! ? /`, though
   an abbreviation such as "a.m." is one word. Only letters count, so "don't" has 4 and "well-worn"
   has 8. Something with no letters, such as "&" or "1990", isn't a word. Every word in the file is
-  part of the poem, so leave out the title.
-- **The word list** is any UTF-8 text, and is split into words in the same way. The words that are
-  closest in spelling to the one they'd replace come first, and otherwise they keep your order.
-  `--suggestions N` shows up to N for each slip, in place of 5.
+  part of the poem, unless it's in a note.
+- **The word list** is any UTF-8 text, and is split into words in the same way, but has no notes.
+  The words that are closest in spelling to the one they'd replace come first, and otherwise they keep
+  your order. `--suggestions N` shows up to N for each slip, in place of 5.
 
 ## Working up to an order
 
@@ -66,6 +66,38 @@ and no words to add. A blank counts as a word of as many letters as it has under
 also check a half-filled `pattern`. Without `-n`, underscores are skipped. `mend` needs `-n`, reads
 its draft as `check` does, and exits with 0 whatever the slips. NOTES.md has the finer rules.
 
+With `-n`, an underscore for emphasis can be read as a blank, as the last one in `_song._` is.
+Asterisks are safe, so write `*song.*` instead.
+
+## A title and notes
+
+A line whose very first character is `#` is a note, such as a title, a dedication or a signature.
+`check` finds no words or blanks in it, but counts it in line numbers, and `mend` prints it where it
+stood. A `#` anywhere else, even after an indent, is punctuation. This is demo/titled.txt:
+
+    # The Footbridge
+    # For Anna, on her birthday
+    Rain sang across a footbridge
+    as I waited for a midnight train,
+    watching silver fish
+    # Market Street, 7 January
+
+Its slip is on the file's fourth line, and the words to add go after the whole draft.
+
+    $ poem check sqrt:1990-07-14 demo/titled.txt
+    line 4, word 7: "train" has 5 letters, but needs 6
+    1 slip. Once mended, the poem spells 4461.02163186864
+    Next word lengths: 6 2 9 6 6
+
+    $ poem mend sqrt:1990-07-14 demo/titled.txt -n 18
+    # The Footbridge
+    # For Anna, on her birthday
+    Rain sang across a footbridge
+    as I waited for a midnight ______,
+    watching silver fish
+    # Market Street, 7 January
+    ______ __ _________
+
 ## Speed
 
 There's no limit on length. A poem of 10,000 words with a hundred slips is checked in under a second,
@@ -83,8 +115,8 @@ into words and blanks, which characters are letters, and which spellings are one
   fraction or root are exact and cut off, never rounded, and asking for more changes none of the
   earlier ones. `digits` prints just those digits, with the point in its place.
 - **Passing.** A draft passes just when each word has its digit's length, with ten letters for 0.
-  With `-n N`, it also has to have exactly N words, and no blank. Every word of every line is checked,
-  in order, and is given its own line and place.
+  With `-n N`, it also has to have exactly N words, and no blank. Every word outside the notes is
+  checked, in order, and is given its own line and place.
 - **Mending.** If you mend the slips that are found, with any words of the right lengths, the poem
   has no slips. No smaller set of slips would account for the draft, however far along the digits it
   went. With `-n N`, that's among readings of up to N digits, and no other is ever chosen.
@@ -94,6 +126,9 @@ into words and blanks, which characters are letters, and which spellings are one
   gave. The step that lays it out keeps each word or blank that the check didn't blame, in order, and
   has a blank of the needed length for each that's wrong or missing. Finding a word's bytes in the
   draft, and the rest of making the sheet, are only tested.
+- **Notes.** `check` reads a draft with each note cut down to its `#`, and every other line as it is.
+  So two UTF-8 drafts that differ only in what their notes say are checked as the same text. The sheet
+  has each of the draft's notes, byte for byte and on the same line, and no other note.
 - **The report.** `check` prints the report for the text that it read and the number that you gave,
   and its exit code is 0 just when the poem passes. The proof stops at the report's wording.
 - **Suggestions.** Each word that's picked for a slip is from the list, and has the number of letters
@@ -105,8 +140,9 @@ into words and blanks, which characters are letters, and which spellings are one
 It's also proved that working out the digits, the slips and the text to print always comes to an end,
 and that no index in this program's own code is out of range, and no sum overflows.
 
-Two things are checked on every call instead, and would stop the program if they failed: that a text
-is cut in order and between characters, and that each two neighbors on a sheet read back as they are.
+Three things are checked on every call instead, and would stop the program if they failed: that a text
+is cut in order and between characters, that each two neighbors on a sheet read back as they are, and
+that a sheet has no fewer lines than its draft.
 
 ## What's only tested
 
@@ -116,9 +152,9 @@ is cut in order and between characters, and that each two neighbors on a sheet r
 - The report's lines for blanks, with their suggestions, and its counts of what's left to write.
 - That a sheet passes once its blanks are typed over, keeps your other words and punctuation, and is
   unchanged by mending it again. Tests try random drafts, and every draft of five characters from
-  among six that the rules look at. A script tries 12,000 words.
+  each of two sets of six that the rules look at. A script tries 12,000 words, with and without notes.
 - Splitting text into words and blanks, which characters count as letters, and which spellings are
-  one word.
+  one word. That includes that a note's own `#` is no word or blank.
 - That the suggestions come from the file that you named, are in order, and don't repeat.
 - Which numbers and dates are accepted, and the "…" after digits that stop short of the point.
 - The pattern's line breaks, and the digits below its blanks.

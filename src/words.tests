@@ -176,6 +176,7 @@ test with_blanks {
   "_._. I._ _.a U._.A."     => "_._=2 I=1 a=1 U=1 A=1"
 }
 
+expect with_blanks("_song._ *song.*") == "song=4 _=1 song=4"
 expect counted("I ____ _ song") == "I=1 song=4"
 
 test "blanks leave the words as they are, and each becomes one word when it's filled" (keys: [u8]) {
