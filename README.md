@@ -108,59 +108,60 @@ slips. `mend` takes up to about twice as long as `check` does on the finished po
 
 ## What's proved
 
-These hold for every input, whenever the program gives an answer. The proofs take the split of a line
-into words and blanks, which characters are letters, and which spellings are one word, as given.
+These rules hold for every input, whenever the program gives an answer. They share two gaps, which
+are only tested:
+
+- Reading words: where a word or a blank starts and ends, which characters are letters, and which
+  spellings are the same word. A word that's misread can make a wrong poem pass, or a right one fail.
+- Writing the report. The proofs cover the slips and suggestions that `check` finds, and its exit
+  code, but not what it prints about them.
+
+The rules are:
 
 - **Digits.** A number that's accepted is made of the digits that you typed. The digits of its
   fraction or root are exact and cut off, never rounded, and asking for more changes none of the
   earlier ones. `digits` prints just those digits, with the point in its place.
-- **Passing.** A draft passes just when each word has its digit's length, with ten letters for 0.
-  With `-n N`, it also has to have exactly N words, and no blank. Every word outside the notes is
-  checked, in order, and is given its own line and place.
-- **Mending.** If you mend the slips that are found, with any words of the right lengths, the poem
-  has no slips. No smaller set of slips would account for the draft, however far along the digits it
-  went. With `-n N`, that's among readings of up to N digits, and no other is ever chosen.
+- **Passing.** `check` takes every word outside the notes, in order, and exits with 0 just when each
+  has its digit's length, with ten letters for 0. With `-n N`, the poem also has to have exactly N
+  words, and no blank.
+- **Slips.** If you mend the slips that are found, with any words of the right lengths, the poem has
+  no slips. It can't be put in step with fewer changes. With `-n N`, only poems of up to N words count,
+  and the mended poem is never longer.
 - **One missing word.** Taking one word out of a poem that has no slips gives one slip, a missing
   word, unless what's left is still in step.
-- **The sheet.** `mend` prints the sheet for the text that it read, and the number and `-n` that you
-  gave. The step that lays it out keeps each word or blank that the check didn't blame, in order, and
-  has a blank of the needed length for each that's wrong or missing. Finding a word's bytes in the
-  draft, and the rest of making the sheet, are only tested.
-- **Notes.** `check` reads a draft with each note cut down to its `#`, and every other line as it is.
-  So two UTF-8 drafts that differ only in what their notes say are checked as the same text. The sheet
-  has each of the draft's notes, byte for byte and on the same line, and no other note.
-- **The report.** `check` prints the report for the text that it read and the number that you gave,
-  and its exit code is 0 just when the poem passes. The proof stops at the report's wording.
+- **The sheet.** `mend` keeps each word or blank that wasn't blamed, in order, and has a blank of the
+  needed length for each that's wrong or missing. Only choosing those words and blanks is proved.
+  That they reach the printed sheet intact is only tested, as are the blanks for the words to add.
+- **Notes.** Two UTF-8 drafts that differ only in what their notes say are checked as the same text.
+  The sheet has each of the draft's notes, byte for byte and on the same line, and no other note.
 - **Suggestions.** Each word that's picked for a slip is from the list, and has the number of letters
   that its digit needs. A missing or wrong word gets none only if no listed word has that many.
-  The list keeps each of your words once, however often it was typed.
+  The list keeps each of your words once, however often you listed it.
 - **The pattern.** The blanks that `pattern` prints have the digits' lengths, for any count and line
   width. A poem with a word for each blank passes just when every word is as long as its blank.
 
 It's also proved that working out the digits, the slips and the text to print always comes to an end,
-and that no index in this program's own code is out of range, and no sum overflows.
+and that no index in this program's own code is out of range, and no sum overflows. Counts that go up
+by one, and Stet's libraries, are checked at run time instead. Nothing is proved about time or memory.
 
-Three things are checked on every call instead, and would stop the program if they failed: that a text
-is cut in order and between characters, that each two neighbors on a sheet read back as they are, and
-that a sheet has no fewer lines than its draft.
+Three more things are checked on every call, and would stop the program if they failed: that a text is
+cut in order and never inside a character, that words next to each other on a sheet don't run
+together, and that a sheet has no fewer lines than its draft.
 
 ## What's only tested
 
-- The wording of the report, so that it names each slip that was found, with the right place, lengths
-  and suggestions. A test writes random drafts, mends them from the printed report alone, and expects
+- Reading words, as above. That includes that a note's own `#` is no word or blank.
+- That the report names each slip that was found, with the right line, word number, lengths and
+  suggestions. A test writes random drafts, mends them from the printed report alone, and expects
   them to pass. A script does the same for 10,000 words and 300 slips.
-- The report's lines for blanks, with their suggestions, and its counts of what's left to write.
+- The rest of the report: its verdict, the digits that it says the poem spells, the next word
+  lengths, the lines for blanks with their suggestions, and the counts of what's left to write.
 - That a sheet passes once its blanks are typed over, keeps your other words and punctuation, and is
   unchanged by mending it again. Tests try random drafts, and every draft of five characters from
   each of two sets of six that the rules look at. A script tries 12,000 words, with and without notes.
-- Splitting text into words and blanks, which characters count as letters, and which spellings are
-  one word. That includes that a note's own `#` is no word or blank.
 - That the suggestions come from the file that you named, are in order, and don't repeat.
 - Which numbers and dates are accepted, and the "…" after digits that stop short of the point.
 - The pattern's line breaks, and the digits below its blanks.
 - Reading the options and the files, error messages, and `main`, which hands the command to the
   proved code and exits with its code.
 - The examples above, which a test reads from this page and runs on the files in demo/.
-
-Counts that go up by one, and Stet's libraries, keep their checks at run time. Nothing is proved about
-time or memory.
