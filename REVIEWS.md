@@ -55,3 +55,71 @@ README.md or NOTES.md names each of these, so they aren't counted as bugs. Each 
 - Zero, small roots, bad dates and other malformed numbers, and the largest `check -n` and `--per-line`.
 - A link, a pipe and a folder for a file, a closed input, a full disk, and `pattern | mend | check`.
 - 100,000 words on one line, a word of 2 MB, and 10,000 blanks with a list of 400,000 words (6 seconds).
+
+## 2027-01-07, a second review, of commit e431501
+
+The code hasn't changed since the review above, so its findings stand, and aren't repeated. This one
+looked at real ways of writing words, at what the report prints, and at ties between readings.
+
+### Bugs, worst first
+
+1. **An abbreviation after an apostrophe is cut into two words,** much as one after a hyphen is,
+   above. "l'ONU" and "O.N.U." are each read as one word, and NOTES.md puts a period between single
+   letters inside the word. So "l'O.N.U." is one word of four letters.
+   - `echo "l'O.N.U. dort" | poem check 44 -n 2` should pass. It exits with 1, and says
+     `"l'O" is an extra word` and `"N.U" has 2 letters, but needs 4`.
+   - `mend`, given the same, should change nothing. It prints `.____. dort`.
+   - With `224 -n 3`, those two words should fail. They pass.
+2. **A word in straight single quotes loses its opening quote, if a period, comma or `!` comes before
+   the closing one.** NOTES.md says that single quotes around one word aren't part of it, and that
+   `mend` keeps the punctuation around a word. The known gap above is about quotes around several.
+   - `echo "I knew a 'songs.'" | poem mend sqrt:2 -n 4` should print `I knew a '____.'`. It prints
+     `I knew a ____.'`. Both `‘songs.’` and `'songs'.` keep their quotes.
+   - With the list `song 'song,' moon`, `echo 'I knew a songs' | poem check sqrt:2 -w list` should
+     offer `song, moon`. It offers `song, 'song, moon`.
+   - Swedish and Finnish single quotes are both lost, with no punctuation needed. `I knew a ’songs’`
+     should become `I knew a ’____’`, and becomes `I knew a ____`.
+3. **A word that starts or ends with a bracketed part loses one bracket** (minor). NOTES.md gives
+   "(re)turn" as one word, and says that every suggestion is from the list.
+   - With the list `sea(s) (re)do`, that same `check` should offer `sea(s), (re)do`. It offers
+     `sea(s, re)do`.
+   - `echo 'I knew a (re)turn' | poem mend sqrt:2 -n 4` should print `I knew a ____`. It prints
+     `I knew a (____`.
+4. **There are two more ways for a word to be suggested twice** (minor). NOTES.md says once, even if
+   its case or its style of hyphen differs. With that same `check`:
+   - The Turkish list `ışık Işık ipek İpek` should give two suggestions. It gives all four.
+   - The list `re-do re－do re﹣do`, with a wide and a small hyphen, should give one. It gives all
+     three. The Hebrew hyphen does the same.
+
+### Known gaps, for the owner to decide
+
+The rules in README.md and NOTES.md allow each of these. Each could hurt a poet.
+
+- **`mend` can keep the blanks and throw away the poem.** Where a blank and a real word fit equally
+  well, the word can be called extra. With `sqrt:2 -n 4`, `I ____ knew a song` becomes
+  `I ____ a song`. A poet who types below each row of blanks loses every word from the sheet:
+  `printf '_ ____ _ ____\nI knew a song\n__ _ ___\nof a sea\n' | poem mend sqrt:2 -n 7` prints only
+  blanks, and exits with 0. Taking out the blanks is as few slips, and would finish the poem.
+- **A leftover blank that touches a word is missed.** `I knew a____ song` passes as finished with
+  `sqrt:2 -n 4`, since those underscores are stray.
+- **Two words can be read as one, and `mend` then removes both.** With `sqrt:2 -n 4`, the right poems
+  `I said.'A song'` and `I knew.-A song` each lose their two middle words. The rules for "Jr.’s" and
+  "U.S.-made" apply to them too.
+- **Underscores for emphasis can cost a numeral.** With `sqrt:2 -n 4`, `I knew a song _1990_` loses
+  its year, which is read as an extra blank. The README warns only that an underscore can be a blank.
+- **`-w /dev/stdin` uses up a piped draft.** `echo 'We knew no song' | poem check sqrt:2 -w /dev/stdin`
+  finds no words, and exits with 0. `-w -` is refused.
+
+### Tried, with nothing found
+
+- 20,000 drafts built from known words, with up to five slips put in, and judged by a separate model.
+  They mixed three alphabets, both ways of typing accents, blanks, quotes, dashes, numerals, notes and
+  CR LF, with and without `-n`. Every line of each report was right: the places, the lengths, the
+  fewest slips, the suggestions and their order, the verdict, the counts and the next lengths. So were
+  the exit code, and each sheet's words, blanks and punctuation.
+- `digits` and `pattern` for the same 20,000 fractions and roots, with numerators of up to 30 digits,
+  against Python's whole numbers. That included the "…", and the digit below each blank.
+- Repeated, joined and malformed options, empty paths, a date over a date, and UTF-16 drafts.
+- 100,000 words with 1,000 slips against 1/3 and 1/7, 10,000 words of random lengths, a number of
+  100,000 digits, a million notes, and a hundred slips with a list of 400,000 words. Each took about
+  2 seconds or less.
