@@ -313,6 +313,22 @@ test "mend prints each note where it stood, and adds words after the whole draft
   })
 }
 
+test "a blank is blamed before a written word is" with scenarios {
+  with_tool(() => {
+    expect run_command("mend sqrt:2 -n 4", input: "I ____ knew a song")
+      == CommandResult { stdout: "I knew a song" }
+    expect run_command(
+      "mend sqrt:2 -n 7",
+      input: "_ ____ _ ____\nI knew a song\n__ _ ___\nof a sea\n",
+    ) == CommandResult { stdout: "\nI knew a song\n\nof a sea\n" }
+    expect run_command("check sqrt:2 -n 4", input: "I knew a ____ song\n") == unfinished([
+      "line 1, word 4: \"____\" is an extra word",
+      "1 slip. Once mended, the poem spells 1.414",
+      "Ordered: 4. Blanks to fill: 0. Words to add: 0.",
+    ])
+  })
+}
+
 test "mend refuses a bad argument, an unreadable draft or no order" with scenarios {
   with_tool(() => {
     for command in ["mend sqrt:2", "mend sqrt:2 -n 0", "mend 1/0 -n 4", "mend sqrt:2 lost -n 4"] {
