@@ -125,6 +125,11 @@ pub spec fn explains(
     and explains(lengths, wanted, slips[..slips.size - 1], last.word, last.digit)
 }
 
+// How many written words these slips call wrong or extra. A blank isn't written.
+pub spec fn words_blamed(slips: [Slip], is_written: [Bool]) -> Int {
+  slips.count(slip => slip.kind != :missing and is_written.get(slip.word) == true)
+}
+
 // What a poet has after doing as each slip says. They start from the last, so that no position
 // moves before its turn.
 pub spec fn once_mended(lengths: [Size], wanted: [Size], slips: [Slip]) -> [Size] {

@@ -34,6 +34,11 @@ pub spec fn lengths_in(draft: [Placed]) -> [Size] {
   draft.map(placed => length_of(placed.word.text))
 }
 
+// Whether each word of a draft has letters, as a blank doesn't.
+pub spec fn written_in(draft: [Placed]) -> [Bool] {
+  draft.map(placed => words.letter_count(placed.word.text) > 0)
+}
+
 // Apart from the alignment's slips, the whole draft spells the expansion's first digits.
 pub spec fn accounts_for(alignment: Alignment, draft: [Placed], expansion: Expansion) -> Bool {
   explains(
@@ -116,6 +121,18 @@ pub fn check(draft: [Placed], number: Number, order: Order? = none) -> Checked {
       result.expansion.digits.size - lookahead,
       other,
     )
+  }
+
+  // If the draft has blanks, no reading that's as good blames fewer of its written words.
+  claim every other: Checked {
+    if written_in(draft).has(false)
+        and digits.is_exact(other.expansion, number)
+        and accounts_for(other.alignment, draft, other.expansion)
+        and is_within(other.alignment.digits_spelled, order)
+        and is_as_good(other.alignment, result.alignment) {
+      align.words_blamed(result.alignment.slips, written_in(draft))
+        <= align.words_blamed(other.alignment.slips, written_in(draft))
+    }
   }
 
   needed = align.digits_needed(draft.size)
