@@ -23,6 +23,8 @@
     blank.
 11. Whatever I write after a note's `#`, the report and the exit code of `check` are the same.
 12. Every note of my draft is on its sheet, byte for byte and in the same order.
+13. If my draft has blanks, no other reading with as few slips and as many digits blames fewer of my
+    written words.
 
 ## Other rules
 
@@ -74,8 +76,10 @@
   is numbered as if it were on the line before.
 
 ### An order: `check -n N`
-- Only readings that spell N digits or fewer count. Words not yet written at the end aren't slips. A
-  draft that's in step for N words and goes on has its extra words at the end.
+- Only readings that spell N digits or fewer count. Words not yet written at the end aren't slips.
+- The fewest slips win, and then the most digits. If the draft has blanks, the next test is how few
+  written words are called wrong or extra. Subject to that, a draft that's in step for N words and goes
+  on has its extra words at the end.
 - Underscores that stand where a word could, with no letter, are a blank, as long as its number of
   underscores. It's numbered, quoted and aligned as a word, so it can be wrong or extra. Other
   underscores are stray, and count for nothing. Without `-n`, they all are.

@@ -66,6 +66,9 @@ and no words to add. A blank counts as a word of as many letters as it has under
 also check a half-filled `pattern`. Without `-n`, underscores are skipped. `mend` needs `-n`, reads
 its draft as `check` does, and exits with 0 whatever the slips. NOTES.md has the finer rules.
 
+If taking out a blank or one of your words would do equally well, the blank goes. So you can also type
+each line below its row of blanks. The fewest slips still come first, and then the most digits.
+
 With `-n`, an underscore for emphasis can be read as a blank, as the last one in `_song._` is.
 Asterisks are safe, so write `*song.*` instead.
 
@@ -104,7 +107,9 @@ There's no limit on length. A poem of 10,000 words with a hundred slips is check
 and one of 100,000 words in about ten. A draft that's mostly slips is slower: about 5 seconds for
 10,000 words, and 35 for 30,000. Each slip searches the whole word list, which takes about a second
 for a hundred slips and 400,000 words. Each blank searches it too, and words past the order count as
-slips. `mend` takes up to about twice as long as `check` does on the finished poem.
+slips. `mend` takes up to about twice as long as `check` does on the finished poem. A draft that
+has blanks as well as slips takes longer: for 100,000 words, up to about 3 seconds more with 2,000
+slips, and 12 with 10,000.
 
 ## What's proved
 
@@ -127,6 +132,9 @@ The rules are:
 - **Slips.** If you mend the slips that are found, with any words of the right lengths, the poem has
   no slips. It can't be put in step with fewer changes. With `-n N`, only poems of up to N words count,
   and the mended poem is never longer.
+- **Your words before blanks.** If the draft has blanks, no other reading with as few slips and as many
+  digits calls fewer of your written words wrong or extra. Subject to that, a draft that's in step for
+  its whole order and goes on has its extra words at the end.
 - **One missing word.** Taking one word out of a poem that has no slips gives one slip, a missing
   word, unless what's left is still in step.
 - **The sheet.** `mend` keeps each word or blank that wasn't blamed, in order, and has a blank of the

@@ -130,6 +130,11 @@ pub spec fn words_blamed(slips: [Slip], is_written: [Bool]) -> Int {
   slips.count(slip => slip.kind != :missing and is_written.get(slip.word) == true)
 }
 
+// The slips are a row of extra words, from this one on.
+pub spec fn are_extra_from(slips: [Slip], word: Int) -> Bool {
+  every at, slip in slips { slip.kind == :extra and slip.word == word + at }
+}
+
 // What a poet has after doing as each slip says. They start from the last, so that no position
 // moves before its turn.
 pub spec fn once_mended(lengths: [Size], wanted: [Size], slips: [Slip]) -> [Size] {

@@ -5,6 +5,7 @@ import ./align { Alignment, Slip, explains }
 import ./digits { Expansion, lengths_for, letters_for, stands_for }
 import ./number { Number }
 import ./pattern
+import ./sparing
 import ./words { Placed }
 
 // How many digits past the draft's end are worked out, to tell the poet what comes next.
@@ -133,6 +134,23 @@ pub fn check(draft: [Placed], number: Number, order: Order? = none) -> Checked {
       align.words_blamed(result.alignment.slips, written_in(draft))
         <= align.words_blamed(other.alignment.slips, written_in(draft))
     }
+  } by {
+    needs_no_more_digits(
+      draft,
+      number,
+      result.expansion,
+      result.expansion.digits.size - lookahead,
+      other,
+    )
+  }
+
+  // A draft that's in step for its whole order and goes on has its extra words at the end, unless
+  // fewer written words are blamed than stand there.
+  claim if order is some(ordered)
+      and align.in_step(lengths_in(draft), lengths_for(result.expansion.digits), 0, ordered, 0) {
+    align.are_extra_from(result.alignment.slips, ordered)
+      or align.words_blamed(result.alignment.slips, written_in(draft))
+        < written_in(draft)[ordered..].count_of(true)
   }
 
   needed = align.digits_needed(draft.size)
@@ -141,7 +159,14 @@ pub fn check(draft: [Placed], number: Number, order: Order? = none) -> Checked {
   lengths = draft.map(placed => placed.word.length())
   wanted = expansion.digits.map(digit => letters_for(digit))
   prove lengths == lengths_in(draft) and wanted == lengths_for(expansion.digits)
-  alignment = align.align(lengths, wanted[..usable])
+  is_written = draft.map(placed => not placed.word.is_blank())
+  prove is_written == written_in(draft)
+  var alignment = align.align(lengths, wanted[..usable])
+  proof align.extras_are_blamed(alignment.slips, is_written, usable)
+  if is_written.has(false) {
+    alignment = sparing.spare_words(alignment, lengths, is_written, wanted[..usable])
+  }
+
   proof later_digits_are_ignored(
     lengths,
     wanted[..usable],

@@ -72,3 +72,8 @@ expect_check noted 1 '300 slips\.'
 grep -v '^#' noted_sheet | cmp - sheet
 grep -n '^#' noted > notes
 grep -n '^#' noted_sheet | cmp - notes
+
+# Each of 2,000 words is typed below its blank, and 3,000 more follow. Only the blanks go.
+head -n 5000 poem > typed
+awk 'NR <= 2000 { blank = $0; gsub(/a/, "_", blank); print blank } { print }' typed > below_blanks
+"$PROGRAM" mend "$number" below_blanks -n 5000 | grep . | cmp - typed

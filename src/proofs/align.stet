@@ -128,6 +128,14 @@ proof fn extras_come_last(lengths: [Size], wanted: [Size], slips: [Slip]) {
   if slips.size > 0 { extras_come_last(lengths, wanted, slips[..slips.size - 1]) }
 }
 
+pub proof fn extras_are_blamed(slips: [Slip], is_written: [Bool], word: Int) {
+  claim if are_extra_from(slips, word) and 0 <= word <= is_written.size - slips.size {
+    words_blamed(slips, is_written) == is_written[word..word + slips.size].count_of(true)
+  }
+
+  if slips.size > 0 { extras_are_blamed(slips[..slips.size - 1], is_written, word) }
+}
+
 proof fn path_explains(lengths: [Size], wanted: [Size], slips: [Slip], offset: Int) {
   require -slips.size <= offset <= slips.size
   require reach(lengths, wanted, slips.size, offset) + offset <= wanted.size
