@@ -329,6 +329,23 @@ test "a blank is blamed before a written word is" with scenarios {
   })
 }
 
+test "an abbreviation after a hyphen or an apostrophe is one word" with scenarios {
+  draft = "an ex-G.I. sang\nl'O.N.U. dort\ndon't.I\n"
+  with_tool(() => {
+    expect run_command("check 2444441 -n 7", input: draft) == CommandResult {
+      stdout: "In step. The poem spells 2444441\nOrdered: 7. Blanks to fill: 0. Words to add: 0.\n",
+    }
+
+    expect run_command("mend 2444441 -n 7", input: draft) == CommandResult { stdout: draft }
+    expect run_command("check sqrt:2 -n 4", input: "I non-U.S. song\n") == unfinished([
+      "line 1, word 2: \"non-U.S\" is an extra word",
+      "1 slip. Once mended, the poem spells 1.4",
+      "Ordered: 4. Blanks to fill: 0. Words to add: 2.",
+      "Next word lengths: 1 4",
+    ])
+  })
+}
+
 test "mend refuses a bad argument, an unreadable draft or no order" with scenarios {
   with_tool(() => {
     for command in ["mend sqrt:2", "mend sqrt:2 -n 0", "mend 1/0 -n 4", "mend sqrt:2 lost -n 4"] {
