@@ -65,6 +65,50 @@ test "an abbreviation is one word, with any ending" {
   expect counted("sea.’Tis") == "sea=3 ’Tis=3"
 }
 
+// One letter, in each of the ways that it can be typed.
+table Letter   | typed: Str {
+  plain        | "a"
+  capital      | "G"
+  cyrillic     | "Ж"
+  accent       | "É"
+  loose_accent | "E\u{301}"
+  rare_accent  | "q\u{301}"
+}
+
+table Joint   | typed: Str | is_hyphen: Bool {
+  hyphen      | "-"        | true
+  firm_hyphen | "\u{2011}" | true
+  straight    | "'"        | false
+  curly       | "’"        | false
+  modifier    | "\u{2bc}"  | false
+}
+
+type Few = Int where 1 <= it <= 3
+
+// A part of a word that leads up to the next, such as "ex-" or "l'".
+data Lead { letters: Few, joint: Joint }
+
+test "a period joins just the single letters, whatever leads up to the first" (
+  leads: [Lead],
+  letter: Letter,
+  before: Few,
+  after: Few,
+) {
+  start = leads.map(lead => letter.typed.repeat(lead.letters) + lead.joint.typed).join("")
+  stands_alone = match leads.reversed() {
+    [] => true
+    [last] => last.joint.is_hyphen or last.letters == 1
+    [last, earlier, ..] => last.joint.is_hyphen or (last.letters == 1 and earlier.joint.is_hyphen)
+  }
+
+  first = leads.sum(lead => lead.letters) + before
+  is_joined = stands_alone and before == 1 and after == 1
+  expected: List<Size> = if is_joined { [first + 1] } else { [first, after] }
+  text = "{start}{letter.typed.repeat(before)}.{letter.typed.repeat(after)}."
+  expect lengths(text) == expected
+  expect lengths("(“{text}”)") == expected
+}
+
 test "an accented letter is one letter, however it was typed" {
   expect counted(each("café", "cafe\u{301}")) == "café=4"
   expect counted("Straße море q\u{301}") == "Straße=6 море=4 q\u{301}=1"
