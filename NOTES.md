@@ -51,6 +51,9 @@
 - Other scripts' commas, full stops and question marks separate words too.
 - A period is inside a word only between single letters, before a hyphen, or before an apostrophe and
   one letter. So "a.m.", "U.S.-made" and "Jr.’s" are one word each, and "Ph.D." is two.
+- A letter before a period also counts as single if it directly follows a hyphen, or just one letter
+  and an apostrophe. Those letters are counted from the last hyphen. So "ex-G.I.", "l'O.N.U." and
+  "anti-l'O.N.U." are one word each, and "don't.I" is two.
 - A word of more than ten letters never fits. It doesn't stand for two digits.
 - A word that's listed twice is suggested once, as it was first written, even if its case, its style
   of apostrophe or hyphen, or an invisible character differs. Spellings with different numbers of

@@ -32,9 +32,11 @@ it has slips. Every command exits with 2 for a bad argument or a file that it ca
   fraction (`22/7`). Put `sqrt:` before any of them for its square root. A number below 1 starts
   after its point, and one whose digits run out goes on in zeros.
 - **Words** are separated by spaces, long dashes, `--`, an ellipsis or any of `. , ; : ! ? /`, though
-  an abbreviation such as "a.m." is one word. Only letters count, so "don't" has 4 and "well-worn"
-  has 8. Something with no letters, such as "&" or "1990", isn't a word. Every word in the file is
-  part of the poem, unless it's in a note.
+  an abbreviation such as "a.m.", "ex-G.I." or "l'O.N.U." is one word. Only letters count, so "don't"
+  has 4 and "well-worn" has 8. Something with no letters, such as "&" or "1990", isn't a word. Every
+  word in the file is part of the poem, unless it's in a note.
+- **A period with no space after it can be misread.** `said.'A` is taken for one word, and
+  `dell'O.N.U.` for two.
 - **The word list** is any UTF-8 text, and is split into words in the same way, but has no notes.
   The words that are closest in spelling to the one they'd replace come first, and otherwise they keep
   your order. `--suggestions N` shows up to N for each slip, in place of 5.

@@ -44,6 +44,7 @@ test "a space goes after a period that would now join two words" {
   expect sheet("31", "sea.'sparrow'") == "sea. '_'"
   expect sheet("34", "sea.sparrow -moon") == "sea. -moon"
   expect sheet("34", "sea.sparrow -1990 moon") == "sea. -1990 moon"
+  expect sheet("31", "ex-G.sparrow") == "ex-G. _"
   expect sheet("31", "sea.sparrow") == "sea._"
 }
 

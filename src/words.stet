@@ -180,7 +180,19 @@ fn is_abbreviation(before: Str, after: Str) -> Bool {
   if is_hyphen(next) { return true }
   if Word.new(after).letters != 1 { return false }
 
-  is_apostrophe(next) or (is_letter(next) and Word.new(before).letters == 1)
+  is_apostrophe(next) or (is_letter(next) and ends_in_single_letter(Word.new(before)))
+}
+
+// "a", "ex-G" and "l'O" do, but "don't" doesn't.
+fn ends_in_single_letter(word: Word) -> Bool {
+  if word.letters == 1 { return true }
+
+  (_, last_part) = unicode.split_suffix_where(word.text, c => not is_hyphen(c))
+  match last_part.char_list().filter(c => not is_accent(c)) {
+    [] => false
+    [last] => is_letter(last)
+    [.., mark, last] => is_apostrophe(mark) and is_letter(last) and letter_count(last_part) == 2
+  }
 }
 
 // Takes off the punctuation around a word, and says how many bytes of it came first. An apostrophe
@@ -225,6 +237,8 @@ table is_sign(c: Char) -> Bool {
   else                     => false
 }
 
+fn is_accent(c: Char) -> Bool { unicode.category(c) is :nonspacing_mark | :spacing_mark }
+
 fn is_apostrophe(c: Char) -> Bool { c is '\'' | '’' | '\u{2b9}' | '\u{2bb}'..='\u{2bf}' }
 
 // The Korean and Braille blanks are pasted in as spaces, where a site would drop real ones.
@@ -254,7 +268,5 @@ fn ends_clause(c: Char) -> Bool {
 fn can_end_word(c: Char) -> Bool {
   if c is '\u{fe0e}' | '\u{fe0f}' { return false }  // These marks belong to an emoji.
 
-  unicode.is_letter(c)
-    or is_apostrophe(c)
-    or unicode.category(c) is :nonspacing_mark | :spacing_mark | :decimal_number
+  unicode.is_letter(c) or is_apostrophe(c) or is_accent(c) or unicode.category(c) is :decimal_number
 }

@@ -218,6 +218,7 @@ test with_blanks {
   "_song_ s__g _a.m._ _I._" => "song=4 s__g=2 a.m=2 I=1"
   "sea._ _.sea I.__ __.__"  => "sea=3 _=1 _=1 sea=3 I=1 __=2 __=2 __=2"
   "_._. I._ _.a U._.A."     => "_._=2 I=1 a=1 U=1 A=1"
+  "__-_._. _'_._. ex-G._"   => "__-_._=4 _'_._=3 ex-G=3"
 }
 
 expect with_blanks("_song._ *song.*") == "song=4 _=1 song=4"
