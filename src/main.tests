@@ -346,6 +346,20 @@ test "an abbreviation after a hyphen or an apostrophe is one word" with scenario
   })
 }
 
+// The line of suggestions that this word list gives for a word of four letters.
+fn offer_from(list: Str) -> Text {
+  write_file("list", list)
+  run_command("check 4 -n 1 -w list", input: "____").stdout.lines()[1]
+}
+
+test "a quoted word keeps its quotes, and isn't offered with one" with scenarios {
+  with_tool(() => {
+    expect run_command("mend sqrt:2 -n 4", input: "I ’knows’ a 'songs.'")
+      == CommandResult { stdout: "I ’____’ a '____.'" }
+    expect offer_from("song 'song,' 'tis,'twas") == "  try: song, 'twas"
+  })
+}
+
 test "mend refuses a bad argument, an unreadable draft or no order" with scenarios {
   with_tool(() => {
     for command in ["mend sqrt:2", "mend sqrt:2 -n 0", "mend 1/0 -n 4", "mend sqrt:2 lost -n 4"] {
