@@ -225,7 +225,7 @@ expect with_blanks("_song._ *song.*") == "song=4 _=1 song=4"
 expect counted("I ____ _ song") == "I=1 song=4"
 
 test "blanks leave the words as they are, and each becomes one word when it's filled" (keys: [u8]) {
-  keyboard = "aB____...--'‘’(1\u{301}\n  ".char_list()
+  keyboard = "aB____...--''‘’(,1\u{301}\n  ".char_list()
   text = keys.map(key => "{keyboard[Int(key) % keyboard.size]}").join("")
   draft = read_draft(text, with_blanks: true)
   expect draft.map(placed => placed.word).filter(word => not word.is_blank()) == split(text)
@@ -241,3 +241,74 @@ test "blanks leave the words as they are, and each becomes one word when it's fi
       .map(placed => (placed.start, placed.end, placed.word.letters))
     == draft.map(placed => (placed.start, placed.end, placed.word.length()))
 }
+
+table Quotes | opening: Str | closing: Str {
+  straight   | "'"          | "'"
+  swedish    | "’"          | "’"
+  curly      | "‘"          | "’"
+  double     | "“"          | "”"
+}
+
+table Wrapper | opening: Str | closing: Str {
+  bare        | ""           | ""
+  round       | "("          | ")"
+  square      | "["          | "]"
+  curly       | "\{"         | "}"
+  double      | "\""         | "\""
+  stars       | "*"          | "*"
+}
+
+fn Wrapper.around(self, text: Str) -> Text { "{@opening}{text}{@closing}" }
+
+table Stop    | typed: Str {
+  period      | "."
+  comma       | ","
+  semicolon   | ";"
+  colon       | ":"
+  exclamation | "!"
+  question    | "?"
+  ellipsis    | "…"
+}
+
+const sample_words: List<Text> = [
+  "I", "song", "don't", "o’er", "a.m", "ex-G.I", "1990s", "_", "____", "___'_",
+]
+
+// A word that's known, in punctuation that's known to be no part of it.
+data Quoted {
+  choice: u8,
+  inner: Wrapper,
+  inner_stops: List<Stop>,
+  stops: List<Stop>,
+  quotes: Quotes,
+  outer: Wrapper,
+}
+
+fn Quoted.word(self) -> Text { sample_words[Int(@choice) % sample_words.size] }
+
+fn Quoted.typed(self) -> Text {
+  inside = @inner.around(@word() + run_of(@inner_stops)) + run_of(@stops)
+  @outer.around("{@quotes.opening}{inside}{@quotes.closing}")
+}
+
+fn run_of(stops: [Stop]) -> Text { stops.map(stop => stop.typed).join("") }
+
+test "a word is read whole, and with none of the punctuation around it" (line: [Quoted], gap: u8) {
+  text = line.map(quoted => quoted.typed()).join([" ", ",", "—", ". "][gap % 4])
+  expect find(text, with_blanks: true).map(found => "{cut_out(text, found.start, found.end)}")
+    == line.map(quoted => quoted.word())
+}
+
+test "a lone quote is an apostrophe, and one before a letter or an underscore closes nothing" {
+  expect with_blanks("'tis,'twas ’tis,’____ 'tis'_") == "'tis=3 'twas=4 ’tis=3 ’____=4 'tis'=3"
+  expect with_blanks("'tis, ' 'tis—' 'tis--' 'tis,’ ‘’tis,’")
+    == "'tis=3 'tis=3 'tis=3 'tis=3 ’tis=3"
+  expect with_blanks("'the dogs' 'the dogs.'") == "'the=3 dogs'=4 'the=3 dogs=4"
+}
+
+test "a quote that closes one word is no part of the next" {
+  expect with_blanks("'sea,''sky,''__' 'why?'-like '__,'(sun)")
+    == "sea=3 sky=3 __=2 why=3 like=4 __=2 sun=3"
+}
+
+expect with_blanks("‘'sea'’ ‘'sky,' I said’") == "sea=3 sky=3 I=1 said’=4"
