@@ -1,6 +1,9 @@
 # Notes
 
 ## Open questions
+- **Should an underscore for emphasis keep a quote from closing?** A mark with an underscore directly
+  after it closes nothing. Here that goes for `_'song'_` too, so its quotes are apostrophes, and go
+  with the word if it's blamed. Those of `'_song_'` and `_‘song’_` stay.
 - **What should the sheet do with a `#` that mending leaves at the start of a line?** Taking the extra
   "oh" out of "oh #song" would turn the line into a note, and lose "song". Here a space goes before the
   `#`, even if no word follows it.
@@ -58,8 +61,12 @@
 - A word that's listed twice is suggested once, as it was first written, even if its case, its style
   of apostrophe or hyphen, or an invisible character differs. Spellings with different numbers of
   letters, such as "Maße" and "Masse", are different words.
-- Single quotes around one word aren't part of it. A lone one is taken for an apostrophe, as in
-  "'tis" or "dogs’", and is printed with the word.
+- Single quotes around one word aren't part of it, even if a run of `. , ; : ! ? …` comes before the
+  closing one. Closing brackets, double quotes and asterisks may be among those, as in `'(song!)'`. A
+  pair of `’` is read like a straight pair, unless a `‘` opens the word.
+- With a letter or an underscore directly after it, the second mark of such a pair closes nothing, as
+  in `'tis,'twas`. A lone quote is taken for an apostrophe, as in "'tis" or "dogs’", and is printed
+  with the word.
 
 ### Notes in a draft
 - A line whose very first character is `#` is a note, and has no words and no blanks. One byte order

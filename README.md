@@ -74,6 +74,9 @@ each line below its row of blanks. The fewest slips still come first, and then t
 With `-n`, an underscore for emphasis can be read as a blank, as the last one in `_song._` is.
 Asterisks are safe, so write `*song.*` instead.
 
+`mend` keeps the single quotes around one word. It can take one of those around several words, since
+a lone quote looks like an apostrophe. Double quotes are safe.
+
 ## A title and notes
 
 A line whose very first character is `#` is a note, such as a title, a dedication or a signature.

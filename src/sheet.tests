@@ -6,6 +6,7 @@ fn sheet(lengths: Str, text: Str) -> Text { mend(text, number.parse(lengths), le
 test "a wrong word or blank becomes a blank, inside its punctuation" {
   expect sheet("143", "I (“sparrow”), sea") == "I (“____”), sea"
   expect sheet("143", "I '__' sea") == "I '____' sea"
+  expect sheet("143", "I '__?!' sea") == "I '____?!' sea"
   expect sheet("103", "I 'tis sea") == "I __________ sea"
 }
 

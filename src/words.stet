@@ -99,27 +99,51 @@ pub data Found { word: Word, start: Size, end: Size }
 
 type Span { start: Size, end: Size }
 
-// The words are the same with or without the blanks that are among them.
-pub fn find(text: Str, with_blanks: Bool) -> List<Found> {
-  if not with_blanks or not text.has('_') { return find_words(text) }
+fn Span.cut_from(self, text: Str) -> Str { cut_out(text, @start, @end) }
 
-  (find_words(text) + find_blanks(text)).sorted_by(found => found.start)
+// The words are the same with or without the blanks that are among them. Anything else with no
+// letter in it, such as "&" or "1990", isn't a word.
+pub fn find(text: Str, with_blanks: Bool) -> List<Found> {
+  plain = with_blanks_filled(spaced(text))
+  var found = List<Found>(), done: Int = 0
+  for piece in pieces(plain) {
+    if not has_letter(piece.cut_from(plain)) { continue }
+
+    // The quote that closed the last word may have fallen into this piece.
+    (span, end) = unwrapped(text, plain, max(piece.start, done), piece.end)
+    done = end
+    word = Word.new(span.cut_from(text))
+    if with_blanks or not word.is_blank() {
+      found.push(Found { word, start: span.start, end: span.end })
+    }
+  }
+
+  found
 }
 
 // A blank is whatever would be a new word, if letters were typed over its underscores.
-fn find_blanks(text: Str) -> List<Found> {
-  find_words(typed_over(text))
-    .map(found => Found { ..found, word: Word.new(cut_out(text, found.start, found.end)) })
-    .filter(found => found.word.is_blank())
+fn with_blanks_filled(take plain: Text) -> Text {
+  if not plain.has('_') { return plain }
+
+  typed = typed_over(plain)
+  var filled = "", done = 0
+  for piece in pieces(typed) {
+    if has_letter(piece.cut_from(plain)) { continue }
+
+    filled.add(cut_out(plain, done, piece.start))
+    filled.add(piece.cut_from(typed))
+    done = piece.end
+  }
+
+  filled + cut_out(plain, done, plain.size)
 }
 
 // Underscores that have a letter with them, as in "_song_", are stray, so they aren't typed over.
-fn typed_over(text: Str) -> Text {
-  spaced(text)
-    .split(' ')
+fn typed_over(plain: Str) -> Text {
+  plain.split(' ')
     .map(run => {
       run.split('.')
-        .map(part => if Word.new(part).letters == 0 { part.replace("_", "x") } else { "{part}" })
+        .map(part => if has_letter(part) { "{part}" } else { part.replace("_", "x") })
         .join(".")
     })
     .join(" ")
@@ -128,20 +152,6 @@ fn typed_over(text: Str) -> Text {
 // For offsets that were found in this text, such as a word's.
 pub fn cut_out(text: Str, start: Int, end: Int) -> Str {
   text.slice(start, end) else panic("a text is split in order, and between characters")
-}
-
-// Anything with no letter in it, such as "&" or "1990", isn't a word.
-fn find_words(text: Str) -> List<Found> {
-  plain = spaced(text)
-  var found = List<Found>()
-  for piece in pieces(plain) {
-    (skipped, typed) = unwrapped(cut_out(plain, piece.start, piece.end))
-    word = Word.new(typed)
-    start = piece.start + skipped
-    if word.letters > 0 { found.push(Found { word, start, end: start + typed.size }) }
-  }
-
-  found
 }
 
 // Has a space for each byte of a separator, so that every word stays where it was.
@@ -195,26 +205,47 @@ fn ends_in_single_letter(word: Word) -> Bool {
   }
 }
 
-// Takes off the punctuation around a word, and says how many bytes of it came first. An apostrophe
+// Finds the word in a piece, and where the punctuation that it's wrapped in ends. An apostrophe
 // stays, as in "'tis" or "dogs’", unless it's one of a pair of single quotes.
-fn unwrapped(piece: Str) -> (Size, Str) {
-  claim result.0 + result.1.size <= piece.size
+fn unwrapped(text: Str, plain: Str, start: Int, end: Size) -> (Span, Int) {
+  claim start <= result.0.start <= result.0.end <= end
 
-  (opening, word) = trimmed(piece)
-  (quote, quoted) = if opening.contains("‘") {
-    ("", word.strip_suffix("’"))
-  } else {
-    ("'", word.strip_prefix("'")?.strip_suffix("'"))
+  var word = trimmed(plain, start, end)
+  is_curly = cut_out(plain, start, word.start).contains("‘")
+  if is_curly and word.cut_from(plain).ends_with("’") {
+    word = trimmed(plain, word.start, word.end - "’".size)
   }
 
-  (inner_opening, inner) = trimmed(quoted else return (opening.size, word))
-  (opening.size + quote.size + inner_opening.size, inner)
+  quote = if word.cut_from(plain).starts_with("’") and not is_curly { "’" } else { "'" }
+  if not word.cut_from(plain).starts_with(quote) { return (word, end) }
+
+  inside = word.start + quote.size
+  last = word.end - quote.size
+  if closes_at(text, last, quote) { return (trimmed(plain, inside, last), end) }
+
+  // `plain` has lost the stops, so this looks at the text.
+  (stops, _) = unicode.split_prefix_where(cut_out(text, end, text.size), can_come_before_quote)
+  if not closes_at(text, end + stops.size, quote) { return (word, end) }
+
+  (trimmed(plain, inside, end), end + stops.size + quote.size)
 }
 
-// Returns the punctuation that comes first, and then the piece with none at either end.
-fn trimmed(piece: Str) -> (Str, Str) {
-  (opening, rest) = unicode.split_prefix_where(piece, c => not can_end_word(c))
-  (opening, unicode.trim_where(rest, c => not can_end_word(c)))
+// A stop, or what closes around one, as in '(song!)'.
+fn can_come_before_quote(c: Char) -> Bool {
+  c is '.' | ',' | ';' | ':' | '!' | '?' | '…' or c is ')' | ']' | '}' | '"' | '”' | '*'
+}
+
+// A quote that leads into a word or a blank, as the second in "'tis,'twas" does, closes nothing.
+fn closes_at(text: Str, at: Int, quote: Str) -> Bool {
+  rest = text.slice(at, text.size)?.strip_prefix(quote) else return false
+  unicode.split_prefix_where(rest, c => is_letter(c) or c == '_').0.is_empty()
+}
+
+// That part of the text, with no punctuation at either end.
+fn trimmed(plain: Str, start: Int, end: Int) -> Span {
+  (opening, rest) = unicode.split_prefix_where(cut_out(plain, start, end), c => not can_end_word(c))
+  (_, closing) = unicode.split_suffix_where(rest, c => not can_end_word(c))
+  Span { start: start + opening.size, end: end - closing.size }
 }
 
 // Takes the apostrophes off a word's ends too, since what's around it decides if they're quotes.
@@ -223,6 +254,8 @@ pub fn without_quotes(typed: Str) -> Text {
 }
 
 pub fn letter_count(text: Str) -> Size { text.char_list().count(is_letter) }
+
+fn has_letter(text: Str) -> Bool { text.chars.any(is_letter) }
 
 fn is_letter(c: Char) -> Bool { unicode.is_letter(c) and not is_sign(c) }
 
@@ -246,7 +279,7 @@ fn is_gap(c: Char) -> Bool { c.is_space() or c is '\u{3164}' | '\u{ffa0}' | '\u{
 
 fn is_hyphen(c: Char) -> Bool { c is '-' | '\u{2010}' | '\u{2011}' }
 
-// A period is left to `split_at_periods`. U+FE10 to U+FE16 are punctuation for upright text.
+// A period is left to `pieces`. U+FE10 to U+FE16 are punctuation for upright text.
 fn separates_words(c: Char) -> Bool {
   is_gap(c)
     or (ends_clause(c) and c != '.')
