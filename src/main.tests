@@ -260,6 +260,21 @@ test "a draft of notes alone has no words" with scenarios {
   })
 }
 
+fn hidden_verse_refusal(line: Int) -> CommandResult {
+  problem = "the note on line {line} goes on after a lone CR or a soft line break"
+  refusal("can't read the draft: {problem}, so end the note with an ordinary line break")
+}
+
+test "a draft is refused if a note could hide verse" with scenarios {
+  with_tool(() => {
+    expect run_command("check sqrt:2", input: "# Title\rWe knew no song\r")
+      == hidden_verse_refusal(1)
+
+    draft = "# For Anna\u{2028} \r\nI knew a song\r\n# Second verse\u{2028}of a sea\r\n"
+    expect run_command("mend sqrt:2 -n 7", input: draft) == hidden_verse_refusal(3)
+  })
+}
+
 test "mend prints the sheet, and leaves the draft as it was" with scenarios {
   draft = """
     Rain sang across a footbridge
