@@ -1,4 +1,5 @@
 // These tests run the real main on a simulated machine.
+import unicode
 import server/scenarios { CommandResult, read_file, run_command, write_file }
 import ./poet { Draft, Spelling, Stroke }
 
@@ -528,6 +529,52 @@ test "whatever a note says, the report is that for an empty line" (
     }
 
     expect run_command(command, input: noted) == run_command(command, input: plain)
+  })
+}
+
+// Each of these starts a new line in some editor.
+const other_breaks = "\r\u{b}\u{c}\u{85}\u{2028}\u{2029}"
+
+// The lines that such an editor shows for one of the file's.
+fn as_shown(line: Str) -> List<Text> {
+  var shown: List<Text> = [""]
+  for c in line.chars {
+    if other_breaks.contains("{c}") { shown.push("") } else { shown[shown.size - 1].push_char(c) }
+  }
+
+  shown
+}
+
+// The number of the first note that the poet could see anything below, on the same line of the
+// file.
+fn first_hiding_note(draft: Str) -> Int? {
+  at = try draft.trim_prefix("\u{feff}").split('\n').list().find_where(line => {
+    line.starts_with("#") and as_shown(line)[1..].any(below => unicode.trim(below) != "")
+  })
+
+  at + 1
+}
+
+test "a draft is refused just when a note would hide what the poet sees on another line" (
+  lines: [(Bool, List<u8>)],
+  has_order_mark: Bool,
+) with scenarios {
+  keyboard = "aaa_1#.\u{feff}    \t\u{a0}\u{3000}{other_breaks}".char_list()
+  var draft = if has_order_mark { "\u{feff}" } else { "" }
+  for (is_note, keys) in lines {
+    typed = keys.first_items(4).map(key => "{keyboard[Int(key) % keyboard.size]}").join("")
+    draft.add(if is_note { "#{typed}\n" } else { "{typed}\n" })
+  }
+
+  with_tool(() => {
+    for command in ["check sqrt:2", "check sqrt:2 -n 4 -w words", "mend sqrt:2 -n 4"] {
+      answer = run_command(command, input: draft)
+      if first_hiding_note(draft) is some(line) {
+        expect answer == hidden_verse_refusal(line)
+      } else {
+        expect answer.exit_code < 2 and answer.stderr == ""
+      }
+    }
   })
 }
 
