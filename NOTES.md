@@ -4,11 +4,6 @@
 - **Should an underscore for emphasis keep a quote from closing?** A mark with an underscore directly
   after it closes nothing. Here that goes for `_'song'_` too, so its quotes are apostrophes, and go
   with the word if it's blamed. Those of `'_song_'` and `_‘song’_` stay.
-- **What should the sheet do with a `#` that mending leaves at the start of a line?** Taking the extra
-  "oh" out of "oh #song" would turn the line into a note, and lose "song". Here a space goes before the
-  `#`, even if no word follows it.
-- **May a note hold bytes that aren't UTF-8?** Here it may not. The encoding is the whole file's, so
-  such a draft can't be read, and gives 2 as it did before there were notes.
 
 ## Rules that must always hold
 1. The digits are my number's own: exact, and cut off, never rounded.
@@ -24,7 +19,7 @@
    nothing.
 10. With `-n N`, a poem passes only if it has exactly N words, each of its digit's length, and no
     blank.
-11. Whatever I write after a note's `#`, the report and the exit code of `check` are the same.
+11. Unless my draft is refused, what a note says never changes the report or the exit code.
 12. Every note of my draft is on its sheet, byte for byte and in the same order.
 13. If my draft has blanks, no other reading with as few slips and as many digits blames fewer of my
     written words.
@@ -71,8 +66,11 @@
 ### Notes in a draft
 - A line whose very first character is `#` is a note, and has no words and no blanks. One byte order
   mark at the start of the file doesn't count as a character. Any other `#` is punctuation.
-- A note runs to the next LF, so a lone CR or a soft line break doesn't end it. It counts as a line in
-  a slip's line number.
+- A note runs to the next LF, and counts as a line in a slip's line number.
+- A draft is refused if a note has anything but white space after another kind of line break, as
+  README.md says. That's Unicode's white space, so not a zero-width space or a Braille blank.
+- A note may not hold bytes that aren't UTF-8. The encoding is the whole file's, so such a draft can't
+  be read, and gives 2.
 - A draft of notes alone has no words. The word list has no notes.
 
 ### Slips
@@ -82,8 +80,8 @@
   that fits the following digit is taken to have a word missing before it.
 - A slip's line and word number are those of the draft as it was checked, before any mending. Words
   that are missing at one place are listed in the order that they go in.
-- Only LF or CR LF ends a line. A lone CR or a soft line break separates words, but a slip after it
-  is numbered as if it were on the line before.
+- Only LF or CR LF ends a line. Outside a note, a lone CR or a soft line break separates words, but
+  a slip after it is numbered as if it were on the line before.
 
 ### An order: `check -n N`
 - Only readings that spell N digits or fewer count. Words not yet written at the end aren't slips.
@@ -116,8 +114,9 @@
   six to a line, and each line ends in LF, even in a CR LF draft. With nothing to add, a last line
   that wasn't ended stays so.
 - Each note stays on its line, and no other line becomes one: a space goes before a `#` that would now
-  be a line's first character.
+  be a line's first character, even if no word follows it. So taking the extra "oh" out of "oh #song"
+  leaves " #song".
 - Where a period would now join two words, a space goes after it. Stray underscores are dropped only
   where they would now be a blank, or part of one.
-- It exits with 0 whatever the draft's slips, or with 2 for a bad argument, an unreadable draft or no
-  `-n`.
+- It exits with 0 whatever the draft's slips, or with 2 for a bad argument, a draft that's unreadable
+  or refused, or no `-n`.

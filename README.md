@@ -106,6 +106,11 @@ Its slip is on the file's fourth line, and the words to add go after the whole d
     # Market Street, 7 January
     ______ __ _________
 
+End each note with an ordinary line break, LF or CR LF. A lone CR or a soft line break (U+000B, U+000C,
+U+0085, U+2028 or U+2029) doesn't end one, so it could hide verse. If a note has anything but white
+space after one of those, `check` and `mend` refuse the draft. They print only an error that names the
+first such note's line, and exit with 2.
+
 ## Speed
 
 There's no limit on length. A poem of 10,000 words with a hundred slips is checked in under a second,
@@ -145,8 +150,10 @@ The rules are:
 - **The sheet.** `mend` keeps each word or blank that wasn't blamed, in order, and has a blank of the
   needed length for each that's wrong or missing. Only choosing those words and blanks is proved.
   That they reach the printed sheet intact is only tested, as are the blanks for the words to add.
-- **Notes.** Two UTF-8 drafts that differ only in what their notes say are checked as the same text.
-  The sheet has each of the draft's notes, byte for byte and on the same line, and no other note.
+- **Notes.** Two UTF-8 drafts that differ only in what their notes say are checked as the same text,
+  unless one is refused. The sheet has each of the draft's notes, byte for byte and on the same line,
+  and no other note. A draft is only checked or mended after a search for hidden verse has found none.
+  That search itself is only tested.
 - **Suggestions.** Each word that's picked for a slip is from the list, and has the number of letters
   that its digit needs. A missing or wrong word gets none only if no listed word has that many.
   The list keeps each of your words once, however often you listed it.
@@ -164,6 +171,7 @@ together, and that a sheet has no fewer lines than its draft.
 ## What's only tested
 
 - Reading words, as above. That includes that a note's own `#` is no word or blank.
+- Which notes could hide verse, and the line that the error names.
 - That the report names each slip that was found, with the right line, word number, lengths and
   suggestions. A test writes random drafts, mends them from the printed report alone, and expects
   them to pass. A script does the same for 10,000 words and 300 slips.

@@ -72,6 +72,18 @@ fn read_text(path: Path?, name: Str) -> Text {
   bytes.into_text() else fail Failure { message: "can't read {name}: it isn't UTF-8 text" }
 }
 
+// No command ignores a draft's notes until it knows that they hide no verse.
+claim before notes.emptied(draft) { notes.first_hiding_verse(draft) returned none }
+
+fn read_draft_text(path: Path?) -> Text {
+  text = read_text(path, "the draft")
+  line = notes.first_hiding_verse(text) else return text
+  problem = "the note on line {line} goes on after a lone CR or a soft line break"
+  fail Failure {
+    message: "can't read the draft: {problem}, so end the note with an ordinary line break",
+  }
+}
+
 fn print(text: Str) {
   claim if succeeds { io.printed() == text.bytes }
 
@@ -105,7 +117,7 @@ fn run_check(target: Number, file: Path?, options: CheckOptions) -> u8 {
     suggesting = report.Suggesting { list, limit: options.suggestions }
   }
 
-  poem = notes.emptied(read_text(file, "the draft"))
+  poem = notes.emptied(read_draft_text(file))
   draft = words.read_draft(poem, with_blanks: options.count is not none)
   checked = check.check(draft, target, options.count)
   print(report.write(draft, checked, suggesting))
@@ -157,7 +169,7 @@ fn run(command: Command) -> u8 {
     :check(text, file, options) => run_check(read_number(text), file?.path(), options)
     :mend(text, file, options) => {
       target = read_number(text)
-      print(sheet.mend(read_text(file?.path(), "the draft"), target, options.count))
+      print(sheet.mend(read_draft_text(file?.path()), target, options.count))
       0
     }
   }

@@ -512,7 +512,7 @@ test "a poet who follows the report, or fills in the sheet, fills the order" (
 }
 
 // Each line of the poem has a note above it, or else an empty line.
-test "whatever a note says, the report is that for an empty line" (
+test "whatever a note says, the report is that for an empty line, unless the draft is refused" (
   target: Target,
   strokes: [Stroke],
   order: Amount?,
@@ -526,6 +526,11 @@ test "whatever a note says, the report is that for an empty line" (
       if remarks.get(at) is some(some(remark)) { noted.add("#{remark.replace("\n", " __ ")}") }
       noted.add("\n{line}\n")
       plain.add("\n{line}\n")
+    }
+
+    if first_hiding_note(noted) is some(line) {
+      expect run_command(command, input: noted) == hidden_verse_refusal(line)
+      noted = noted.split('\n').map(typed => as_shown(typed).join(" ")).join("\n")
     }
 
     expect run_command(command, input: noted) == run_command(command, input: plain)

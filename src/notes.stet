@@ -1,4 +1,5 @@
 // A draft's notes, such as its title. They're lines that are no part of the poem.
+import unicode
 import ./words { byte_order_mark }
 
 // A line's very first character is "#", apart from a byte order mark at the start of the file.
@@ -20,6 +21,25 @@ fn is_note(at: Int, line: Str) -> Bool {
 
   typed = if at == 0 { line.trim_prefix(byte_order_mark) } else { line }
   typed.starts_with("#")
+}
+
+// The line, counting from 1, of the first note that could hide verse.
+pub fn first_hiding_verse(draft: Str) -> Int? {
+  for at, line in draft.split('\n').list() {
+    if is_note(at, line) and hides_verse(line) { return at + 1 }
+  }
+
+  none
+}
+
+// Only LF ends a note, but an editor may show what follows another break on a line of its own.
+fn hides_verse(note: Str) -> Bool {
+  (_, below) = unicode.split_prefix_where(note, c => not is_other_break(c))
+  below.chars.any(c => not c.is_space())
+}
+
+fn is_other_break(c: Char) -> Bool {
+  c is '\r' | '\u{b}' | '\u{c}' | '\u{85}' | '\u{2028}' | '\u{2029}'
 }
 
 // Leaves just the "#" of each note, which is no word, so that every line keeps its number.
