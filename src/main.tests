@@ -376,6 +376,23 @@ test "a quoted word keeps its quotes, and isn't offered with one" with scenarios
   })
 }
 
+test "a word's own brackets go with it, and those around it stay" with scenarios {
+  draft = "I ’knows’ a 'songs.'\nof a (re)turning\nunder [bright(est)]\n"
+  with_tool(() => {
+    expect run_command("mend sqrt:2 -n 9", input: draft)
+      == CommandResult { stdout: "I ’____’ a '____.'\nof a ___\nunder [______]\n" }
+
+    write_file("words.txt", "song 'song,' sea(s) (re)do 'tis,'twas (moon)\n")
+    expect run_command("check sqrt:2 -n 4 -w words.txt", input: "I knew a '____?!'\n")
+      == unfinished([
+        "line 1, word 4: a blank of 4 letters is still to fill",
+        "  try: song, sea(s), (re)do, 'twas, moon",
+        "In step, but unfinished.",
+        "Ordered: 4. Blanks to fill: 1. Words to add: 0.",
+      ])
+  })
+}
+
 test "mend refuses a bad argument, an unreadable draft or no order" with scenarios {
   with_tool(() => {
     for command in ["mend sqrt:2", "mend sqrt:2 -n 0", "mend 1/0 -n 4", "mend sqrt:2 lost -n 4"] {
