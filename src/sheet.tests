@@ -156,7 +156,7 @@ test "however letters and marks are mixed, the sheet is good" (
   first: Short,
   rest: [Short],
 ) {
-  keyboard = "aaaB\u{fb01}___....--''‘’(,1\u{301}\u{2bc}\u{feff}##\r\n\n   ".char_list()
+  keyboard = "aaaB\u{fb01}___....--''‘’(),1\u{301}\u{2bc}\u{feff}##\r\n\n   ".char_list()
   text = keys.map(key => "{keyboard[Int(key) % keyboard.size]}").join("")
   lengths = "{first}{rest.map(length => "{length}").join("")}"
   expect_good_sheet(text, number.parse(lengths), lengths.size)

@@ -173,7 +173,8 @@ test "a word as it's printed is still one word of that length" (chars: List<Char
 test "however letters and marks are mixed, each word reads back and no letter is lost" (
   keys: [u8],
 ) {
-  keyboard = "aaBé\u{fb01}..-''‘’”(1\u{301}\u{2bc}\u{374}\u{640}\u{ad}\u{200e}\u{fe0f} ".char_list()
+  keyboard =
+    "aaBé\u{fb01}..-''‘’”()1\u{301}\u{2bc}\u{374}\u{640}\u{ad}\u{200e}\u{fe0f} ".char_list()
   text = keys.map(key => "{keyboard[Int(key) % keyboard.size]}").join("")
   expect split(text).all(reads_back)
   expect lengths(text).sum()
@@ -200,7 +201,7 @@ expect as_typed("\u{feff}“Sea”—\u{fb01}ne\r\n\n  '(cafe\u{301})'...a.m.Rai
   == ["Sea", "\u{fb01}ne", "cafe\u{301}", "a.m", "Rain", "tin"]
 
 test "a draft's words know the bytes that they were typed as" (keys: [u8]) {
-  keyboard = "aaB\u{fb01}..--''‘’(_1\u{301}—\u{feff}\r\n ".char_list()
+  keyboard = "aaB\u{fb01}..--''‘’()_1\u{301}—\u{feff}\r\n ".char_list()
   text = keys.map(key => "{keyboard[Int(key) % keyboard.size]}").join("")
   draft = read_draft(text)
   expect as_typed(text).map(typed => Word.new(typed)) == draft.map(placed => placed.word)
@@ -225,7 +226,7 @@ expect with_blanks("_song._ *song.*") == "song=4 _=1 song=4"
 expect counted("I ____ _ song") == "I=1 song=4"
 
 test "blanks leave the words as they are, and each becomes one word when it's filled" (keys: [u8]) {
-  keyboard = "aB____...--''‘’(,1\u{301}\n  ".char_list()
+  keyboard = "aB____...--''‘’(),1\u{301}\n  ".char_list()
   text = keys.map(key => "{keyboard[Int(key) % keyboard.size]}").join("")
   draft = read_draft(text, with_blanks: true)
   expect draft.map(placed => placed.word).filter(word => not word.is_blank()) == split(text)
@@ -244,6 +245,7 @@ test "blanks leave the words as they are, and each becomes one word when it's fi
 
 table Quotes | opening: Str | closing: Str {
   straight   | "'"          | "'"
+  bare       | ""           | ""
   swedish    | "’"          | "’"
   curly      | "‘"          | "’"
   double     | "“"          | "”"
@@ -274,9 +276,36 @@ const sample_words: List<Text> = [
   "I", "song", "don't", "o’er", "a.m", "ex-G.I", "1990s", "_", "____", "___'_",
 ]
 
+table Bracket | opening: Str | closing: Str {
+  round       | "("          | ")"
+  square      | "["          | "]"
+  curly       | "\{"         | "}"
+}
+
+// A part of a word, such as "re", "(re)" or "[(re-)]".
+data Part { brackets: List<Bracket>, has_hyphen: Bool }
+
+fn Part.typed(self, letters: Str) -> Text {
+  var text: Text = letters
+  if @has_hyphen and not @brackets.is_empty() { text = "-{text}-" }
+  for bracket in @brackets { text = "{bracket.opening}{text}{bracket.closing}" }
+  text
+}
+
+// A word of parts has at least two, so that none of its brackets is around the whole of it.
+type Known = sample(u8) | word_of(Part, Part, List<Part>) | blank_of(Part, Part)
+
+fn Known.typed(self) -> Text {
+  match self {
+    :sample(choice) => sample_words[Int(choice) % sample_words.size]
+    :word_of(first, second, rest) => ([first, second] + rest).map(part => part.typed("ré")).join("")
+    :blank_of(first, second) => first.typed("_") + second.typed("__")
+  }
+}
+
 // A word that's known, in punctuation that's known to be no part of it.
 data Quoted {
-  choice: u8,
+  word: Known,
   inner: Wrapper,
   inner_stops: List<Stop>,
   stops: List<Stop>,
@@ -284,10 +313,8 @@ data Quoted {
   outer: Wrapper,
 }
 
-fn Quoted.word(self) -> Text { sample_words[Int(@choice) % sample_words.size] }
-
 fn Quoted.typed(self) -> Text {
-  inside = @inner.around(@word() + run_of(@inner_stops)) + run_of(@stops)
+  inside = @inner.around(@word.typed() + run_of(@inner_stops)) + run_of(@stops)
   @outer.around("{@quotes.opening}{inside}{@quotes.closing}")
 }
 
@@ -296,7 +323,7 @@ fn run_of(stops: [Stop]) -> Text { stops.map(stop => stop.typed).join("") }
 test "a word is read whole, and with none of the punctuation around it" (line: [Quoted], gap: u8) {
   text = line.map(quoted => quoted.typed()).join([" ", ",", "—", ". "][gap % 4])
   expect find(text, with_blanks: true).map(found => "{cut_out(text, found.start, found.end)}")
-    == line.map(quoted => quoted.word())
+    == line.map(quoted => quoted.word.typed())
 }
 
 test "a lone quote is an apostrophe, and one before a letter or an underscore closes nothing" {
@@ -312,3 +339,8 @@ test "a quote that closes one word is no part of the next" {
 }
 
 expect with_blanks("‘'sea'’ ‘'sky,' I said’") == "sea=3 sky=3 I=1 said’=4"
+
+test "a bracket stays outside a word that doesn't hold its partner" {
+  expect counted("(the sea) sea() [re)turn (sea(s) (re)do)")
+    == "the=3 sea=3 sea=3 re)turn=6 sea(s)=4 (re)do=4"
+}
