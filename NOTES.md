@@ -38,6 +38,9 @@
 - "well-worn" is one word of eight letters.
 - A bracket, a double quote, `&`, `*`, `|`, an emoji or a zero-width space between letters doesn't
   split a word, so "(re)turn" and "up&go" are one word each.
+- A round, square or curly bracket at a word's edge is part of the word if its partner is inside the
+  word, as in "sea(s)" or "(re)do". Punctuation between the two comes with it, as in "sea(s*)".
+  Brackets around a whole word stay outside it.
 - A numeral isn't a word or a slip. "1990" is skipped, and "1990s" has one letter.
 - An Indic vowel sign is an accent, so "हिंदी" has two letters. A Korean syllable is one letter, and
   the Hawaiian ʻokina is an apostrophe.

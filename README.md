@@ -179,7 +179,7 @@ together, and that a sheet has no fewer lines than its draft.
   lengths, the lines for blanks with their suggestions, and the counts of what's left to write.
 - That a sheet passes once its blanks are typed over, keeps your other words and punctuation, and is
   unchanged by mending it again. Tests try random drafts, and every draft of five characters from
-  each of two sets of six that the rules look at. A script tries 12,000 words, with and without notes.
+  each of three sets of six that the rules look at. A script tries 12,000 words, with and without notes.
 - That the suggestions come from the file that you named, are in order, and don't repeat.
 - Which numbers and dates are accepted, and the "…" after digits that stop short of the point.
 - The pattern's line breaks, and the digits below its blanks.

@@ -12,6 +12,7 @@ test "a wrong word or blank becomes a blank, inside its punctuation" {
 
 test "a missing word's blank goes directly before the next word" {
   expect sheet("1435", "I\n  “sea” river") == "I\n  “____ sea” river"
+  expect sheet("1345", "I (re)do river") == "I ___ (re)do river"
   expect sheet("12345", "sea moon river") == "_ __ sea moon river"
 }
 
@@ -175,6 +176,12 @@ test "the sheet is good for every draft of five keys that the rules look at" {
   set_time_limit(120s)
   lengths = each("1", "2", "11", "21", "121")
   for text in texts_of(5, "a_.-' ") { expect_good_sheet(text, number.parse(lengths), lengths.size) }
+}
+
+test "the sheet is good for every draft of five keys that can wrap a word" {
+  set_time_limit(120s)
+  lengths = each("1", "2", "12")
+  for text in texts_of(5, "a_.'()") { expect_good_sheet(text, number.parse(lengths), lengths.size) }
 }
 
 test "the sheet is good for every draft of five keys that can make a note" {

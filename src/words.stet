@@ -99,6 +99,8 @@ pub data Found { word: Word, start: Size, end: Size }
 
 type Span { start: Size, end: Size }
 
+fn Span.has(self, at: Size) -> Bool { @start <= at < @end }
+
 fn Span.cut_from(self, text: Str) -> Str { cut_out(text, @start, @end) }
 
 // The words are the same with or without the blanks that are among them. Anything else with no
@@ -241,14 +243,43 @@ fn closes_at(text: Str, at: Int, quote: Str) -> Bool {
   unicode.split_prefix_where(rest, c => is_letter(c) or c == '_').0.is_empty()
 }
 
-// That part of the text, with no punctuation at either end.
+// That part of the text, with no punctuation at either end but the word's own brackets.
 fn trimmed(plain: Str, start: Int, end: Int) -> Span {
   (opening, rest) = unicode.split_prefix_where(cut_out(plain, start, end), c => not can_end_word(c))
   (_, closing) = unicode.split_suffix_where(rest, c => not can_end_word(c))
-  Span { start: start + opening.size, end: end - closing.size }
+  bare = Span { start: start + opening.size, end: end - closing.size }
+  with_own_brackets(plain, bare, around: Span { start, end })
 }
 
-// Takes the apostrophes off a word's ends too, since what's around it decides if they're quotes.
+// A bracket at a word's edge is part of it if its partner is inside, as in "(re)turn" or "sea(s)".
+fn with_own_brackets(plain: Str, bare: Span, around: Span) -> Span {
+  proved require around.start <= bare.start <= bare.end <= around.end <= plain.size
+
+  claim around.start <= result.start <= bare.start and bare.end <= result.end <= around.end
+
+  var word = bare
+  for (opening, closing) in brackets {
+    var unclosed = List<Size>()
+    for at in around.start..around.end {
+      invariant every earlier in unclosed { earlier >= around.start }
+
+      if plain[at] == opening { unclosed.push(at) }
+      if plain[at] != closing { continue }
+
+      partner = unclosed.pop() else continue
+      if bare.has(partner) or bare.has(at) {
+        word = Span { start: min(word.start, partner), end: max(word.end, at + 1) }
+      }
+    }
+  }
+
+  word
+}
+
+const brackets: List<(u8, u8)> = [('(', ')'), ('[', ']'), ('{', '}')]
+
+// Takes the apostrophes and brackets off a word's ends too, since what's around it decides if
+// they're its own.
 pub fn without_quotes(typed: Str) -> Text {
   unicode.trim_where(typed, c => is_apostrophe(c) or not can_end_word(c))
 }
