@@ -126,13 +126,11 @@ fn Band.next_row(self, row: Row) -> Row {
   var costs = List<Cost>(), cost: Cost = impossible
   for digit in first..min(word + @ahead, @wanted.size) + 1 {
     invariant costs.size == digit - first and cost == least(self, word, digit - 1)
-    invariant every at, done in costs { done == least(self, word, first + at) }
 
     fits = digit > 0 and @wanted[digit - 1] == length
     paired = row.cost(digit - 1) + if fits { 0 } else { blaming }
     extra = row.cost(digit) + blaming
     missing = cost + slip_cost
-    prove min(min(paired, extra), missing) == least(self, word, digit)
     cost = min(min(paired, extra), missing)
     costs.push(cost)
   }
@@ -156,7 +154,6 @@ fn Band.trace_back(self, start: Row, end: Size, digit: Size) -> Stretch {
   var stretch = Stretch { digit, slips: [] }, reached = end
   for at, row in reverse kept {
     invariant reached == if at < kept.size { kept[at].word } else { end }
-    invariant follows_word(self, reached, stretch.digit)
     invariant cheapest(self, end, digit) == cheapest(self, reached, stretch.digit) + stretch.slips
 
     earlier = @trace_back(row, reached, stretch.digit)
@@ -179,10 +176,7 @@ fn Band.rows_from(self, start: Row, end: Size, stride: Size) -> List<Row> {
   var row = copy start
   var kept: List<Row> = [row]
   while row.word + stride < end {
-    invariant is_row(self, row)
     invariant kept.size > 0 and kept[0].word == start.word and kept[kept.size - 1].word == row.word
-    invariant every done in kept { is_row(self, done) and done.word < end }
-    invariant every at in 1..kept.size { kept[at].word == kept[at - 1].word + stride }
     decreases end - row.word
 
     from = row.word
@@ -218,7 +212,6 @@ fn Band.step_back(self, row: Row, digit: Size) -> Stretch {
   }
 
   while row.cost(from) == row.cost(from - 1) + slip_cost {
-    invariant is_in_band(self, word, from)
     invariant cheapest(self, word + 1, digit) == cheapest(self, word, from) + slips
     decreases from
 

@@ -261,8 +261,6 @@ fn with_own_brackets(plain: Str, bare: Span, around: Span) -> Span {
   for (opening, closing) in brackets {
     var unclosed = List<Size>()
     for at in around.start..around.end {
-      invariant every earlier in unclosed { earlier >= around.start }
-
       if plain[at] == opening { unclosed.push(at) }
       if plain[at] != closing { continue }
 

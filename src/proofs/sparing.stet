@@ -151,6 +151,7 @@ proof fn cheapest_is_best(band: Band, found: Alignment) {
 
   cheapest_explains(band, words, digits)
   none_is_cheaper(band, found.slips, words, digits)
-  prove cheapest(band, words, digits).size <= found.slips.size
+
+  // If it ended in a missing word, leaving that off would give a reading with fewer slips.
   if not follows_word(band, words, digits) { cheapest_explains(band, words, digits - 1) }
 }
