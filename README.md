@@ -68,8 +68,9 @@ and no words to add. A blank counts as a word of as many letters as it has under
 also check a half-filled `pattern`. Without `-n`, underscores are skipped. `mend` needs `-n`, reads
 its draft as `check` does, and exits with 0 whatever the slips. NOTES.md has the finer rules.
 
-If taking out a blank or one of your words would do equally well, the blank goes. So you can also type
-each line below its row of blanks. The fewest slips still come first, and then the most digits.
+If taking out a blank or one of your words would do equally well, the blank goes. So on a sheet for
+the whole order, you can also type each line below its row of blanks, and `mend` takes those blanks out.
+The fewest slips still come first, and then the most digits.
 
 With `-n`, an underscore for emphasis can be read as a blank, as the last one in `_song._` is.
 Asterisks are safe, so write `*song.*` instead.
