@@ -1,10 +1,5 @@
 # Notes
 
-## Open questions
-- **Should an underscore for emphasis keep a quote from closing?** A mark with an underscore directly
-  after it closes nothing. Here that goes for `_'song'_` too, so its quotes are apostrophes, and go
-  with the word if it's blamed. Those of `'_song_'` and `_‘song’_` stay.
-
 ## Rules that must always hold
 1. The digits are my number's own: exact, and cut off, never rounded.
 2. Making my poem longer never changes what its earlier words need.
@@ -57,14 +52,15 @@
   "anti-l'O.N.U." are one word each, and "don't.I" is two.
 - A word of more than ten letters never fits. It doesn't stand for two digits.
 - A word that's listed twice is suggested once, as it was first written, even if its case, its style
-  of apostrophe or hyphen, or an invisible character differs. Spellings with different numbers of
-  letters, such as "Maße" and "Masse", are different words.
+  of apostrophe or hyphen, or an invisible character differs. It can be suggested twice if its copies
+  differ by a rare apostrophe (as in "don´t"), a rare hyphen, a direction mark or a Turkish capital.
+  Spellings with different numbers of letters, such as "Maße" and "Masse", are different words.
 - Single quotes around one word aren't part of it, even if a run of `. , ; : ! ? …` comes before the
   closing one. Closing brackets, double quotes and asterisks may be among those, as in `'(song!)'`. A
   pair of `’` is read like a straight pair, unless a `‘` opens the word.
 - With a letter or an underscore directly after it, the second mark of such a pair closes nothing, as
-  in `'tis,'twas`. A lone quote is taken for an apostrophe, as in "'tis" or "dogs’", and is printed
-  with the word.
+  in `'tis,'twas` or `_'song'_`. A lone quote is taken for an apostrophe, as in "'tis" or "dogs’". It's
+  printed with the word, and goes with it if it's blamed.
 
 ### Notes in a draft
 - A line whose very first character is `#` is a note, and has no words and no blanks. One byte order
