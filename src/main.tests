@@ -21,6 +21,8 @@ test "digits prints a number's digits" with scenarios {
     expect run_command("digits 22/7 -n 7") == CommandResult { stdout: "3.142857\n" }
     expect run_command("digits sqrt:2 -n 5") == CommandResult { stdout: "1.4142\n" }
     expect run_command("digits 2/3") == CommandResult { stdout: ".{"6".repeat(30)}\n" }
+    expect run_command("digits sqrt:1/1000 -n 12") == CommandResult { stdout: ".031622776601\n" }
+    expect run_command("digits sqrt:1990-07-14 -n 3") == CommandResult { stdout: "446…\n" }
   })
 }
 
@@ -30,6 +32,8 @@ test "pattern prints a blank for each digit" with scenarios {
       stdout: "____ ____ ______ _\n4    4    6      1\n\n__________ __\n0          2\n",
     }
 
+    expect run_command("pattern 1/70 -n 5 --per-line 3")
+      == CommandResult { stdout: "__________ _ ____\n0          1 4\n\n__ ________\n2  8\n" }
     expect run_command("pattern 1/7 --per-line 0").exit_code == 2
   })
 }
@@ -38,6 +42,9 @@ test "a bad number or count is refused" with scenarios {
   with_tool(() => {
     expect run_command("digits 1/0")
       == refusal("can't use \"1/0\" as the number: a fraction can't be over zero")
+    expect run_command("digits sqrt:1990-02-29") == refusal(
+      "can't use \"sqrt:1990-02-29\" as the number: a date has to be a real one, written as YYYY-MM-DD"
+    )
     expect run_command("digits 1/7 -n 0").exit_code == 2
   })
 }
@@ -92,6 +99,21 @@ test "check suggests words for a missing or wrong word, and none for an extra on
 // What `check` prints for a poem that doesn't pass.
 fn unfinished(lines: [Str]) -> CommandResult {
   CommandResult { exit_code: 1, stdout: "{lines.join("\n")}\n" }
+}
+
+test "the closest spellings are suggested first, and each only once" with scenarios {
+  with_tool(() => {
+    write_file("words.txt", "moon rain stir Star STAR star harbor\n")
+    draft = "I knew a stars\nof sea\nunder bright\n"
+    expect run_command("check sqrt:2 -w words.txt --suggestions 3", input: draft) == unfinished([
+      "line 1, word 4: \"stars\" has 5 letters, but needs 4",
+      "  try: Star, stir, rain",
+      "line 2, word 2: a word of 1 letter is missing before \"sea\"",
+      "  the word list has none of that length",
+      "2 slips. Once mended, the poem spells 1.41421356",
+      "Next word lengths: 2 3 7 3 10",
+    ])
+  })
 }
 
 test "a poem of the ordered length passes" with scenarios {
@@ -345,6 +367,15 @@ test "a blank is blamed before a written word is" with scenarios {
   })
 }
 
+test "only letters count, however a word is typed" with scenarios {
+  draft = "\u{fb01}ne cafe\u{301}—U.S.-made & 1990\ndon’t…a.m. 1990s\n"
+  with_tool(() => {
+    expect run_command("check 446421", input: draft) == CommandResult {
+      stdout: "In step. The poem spells 446421\nNext word lengths: 10 10 10 10 10\n",
+    }
+  })
+}
+
 test "an abbreviation after a hyphen or an apostrophe is one word" with scenarios {
   draft = "an ex-G.I. sang\nl'O.N.U. dort\ndon't.I\n"
   with_tool(() => {
@@ -376,6 +407,13 @@ test "a quoted word keeps its quotes, and isn't offered with one" with scenarios
   })
 }
 
+test "a quote with an underscore after it closes nothing, so it goes with the word" with scenarios {
+  with_tool(() => {
+    expect run_command("mend sqrt:2 -n 4", input: "I '_knows_' a _'songs'_\n")
+      == CommandResult { stdout: "I '____' a ____\n" }
+  })
+}
+
 test "a word's own brackets go with it, and those around it stay" with scenarios {
   draft = "I ’knows’ a 'songs.'\nof a (re)turning\nunder [bright(est)]\n"
   with_tool(() => {
@@ -390,6 +428,13 @@ test "a word's own brackets go with it, and those around it stay" with scenarios
         "In step, but unfinished.",
         "Ordered: 4. Blanks to fill: 1. Words to add: 0.",
       ])
+  })
+}
+
+test "mend joins no two words, and makes no new note or blank" with scenarios {
+  with_tool(() => {
+    expect run_command("mend 11343 -n 5", input: "I.sparrow sea\noh #song, _rivers_\n")
+      == CommandResult { stdout: "I. _ sea\n #song, ___\n" }
   })
 }
 
