@@ -7,6 +7,7 @@ import ./number { Number }
 import ./pattern
 import ./sparing
 import ./words { Placed }
+import ./chars
 
 // How many digits past the draft's end are worked out, to tell the poet what comes next.
 pub const lookahead = 5
@@ -23,8 +24,8 @@ pub spec fn is_within(count: Int, order: Order?) -> Bool {
 
 // The letters in a word, or the underscores in a blank.
 pub spec fn length_of(text: Str) -> Size {
-  if words.letter_count(text) > 0 {
-    words.letter_count(text)
+  if chars.letter_count(text) > 0 {
+    chars.letter_count(text)
   } else {
     text.bytes.count(byte => byte == '_')
   }
@@ -37,7 +38,7 @@ pub spec fn lengths_in(draft: [Placed]) -> [Size] {
 
 // Whether each word of a draft has letters, as a blank doesn't.
 pub spec fn written_in(draft: [Placed]) -> [Bool] {
-  draft.map(placed => words.letter_count(placed.word.text) > 0)
+  draft.map(placed => chars.letter_count(placed.word.text) > 0)
 }
 
 // Apart from the alignment's slips, the whole draft spells the expansion's first digits.
@@ -91,7 +92,7 @@ pub fn check(draft: [Placed], number: Number, order: Order? = none) -> Checked {
   // A blank has none.
   claim result.passes(draft)
     == ((order is none or order == draft.size) and every at, placed in draft {
-      stands_for(words.letter_count(placed.word.text), result.expansion.digits[at])
+      stands_for(chars.letter_count(placed.word.text), result.expansion.digits[at])
     })
 
   claim accounts_for(result.alignment, draft, result.expansion)

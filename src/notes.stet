@@ -1,6 +1,6 @@
 // A draft's notes, such as its title. They're lines that are no part of the poem.
 import unicode
-import ./words { byte_order_mark }
+import ./chars { byte_order_mark }
 
 // A line's very first character is "#", apart from a byte order mark at the start of the file.
 spec fn starts_note(at: Int, line: [u8]) -> Bool {

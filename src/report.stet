@@ -4,6 +4,7 @@ import ./check { Checked, lookahead }
 import ./digits { Expansion }
 import ./word_list { WordList }
 import ./words { Placed, Word }
+import ./chars
 
 // Where suggestions come from, and the most to show for one slip.
 pub data Suggesting { list: WordList, limit: Int } where limit >= 1
@@ -66,7 +67,7 @@ fn still_to_fill(blank: Placed, suggesting: Suggesting?) -> Text {
 }
 
 spec fn fits(word: Word, digit: Int) -> Bool {
-  digits.stands_for(words.letter_count(word.text), digit)
+  digits.stands_for(chars.letter_count(word.text), digit)
 }
 
 // Returns none for an extra word, which only has to be taken out.

@@ -49,6 +49,6 @@ test "a mark that only Unicode calls a letter doesn't lengthen a word" {
   expect reported("4", word).starts_with("In step.")
 }
 
-test "a blank that indents a line isn't a word" {
+test "a Korean filler that indents a line isn't a word" {
   expect reported("4", "\u{3164} moon").starts_with("In step.")
 }

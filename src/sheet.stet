@@ -7,6 +7,7 @@ import ./notes
 import ./number { Number }
 import ./pattern
 import ./words { Placed, cut_out }
+import ./chars
 
 const blanks_per_line = 6
 
@@ -160,7 +161,7 @@ fn reading(text: Str) -> List<(Text, Size)> {
 }
 
 fn with_last_line_ended(text: Str) -> Text {
-  has_no_lines = text.trim_prefix(words.byte_order_mark).is_empty()
+  has_no_lines = text.trim_prefix(chars.byte_order_mark).is_empty()
   if has_no_lines or text.ends_with("\n") { text } else { "{text}\n" }
 }
 

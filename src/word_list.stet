@@ -1,5 +1,6 @@
 // The poet's word list, and the replacements that are offered from it.
 import ./words { Word }
+import ./chars
 
 pub type WordList { entries: List<Entry> }
 
@@ -53,7 +54,7 @@ pub fn WordList.suggest(self, letters: Size, replaced: Word?, limit: Int) -> Lis
   require limit >= 1
 
   claim every word in result {
-    words.letter_count(word.text) == letters and @words().has(word)
+    chars.letter_count(word.text) == letters and @words().has(word)
   }
 
   claim result.size == min(limit, @words().count(word => word.letters == letters))

@@ -1,9 +1,10 @@
 // What a word is, and how many letters it has. Drafts and word lists are both read here.
 import printf
 import unicode
-
-// An editor may put this at the start of a file. It's no part of the first line.
-pub const byte_order_mark = "\u{feff}"
+import ./chars {
+  byte_order_mark, can_be_at_edge, has_letter, is_accent, is_apostrophe, is_hyphen, is_letter,
+  letter_count, separates_words,
+}
 
 // `text` is safe to print, has no ligatures, and has each accent joined to its letter. A blank is a
 // word with no letters yet.
@@ -245,8 +246,9 @@ fn closes_at(text: Str, at: Int, quote: Str) -> Bool {
 
 // That part of the text, with no punctuation at either end but the word's own brackets.
 fn trimmed(plain: Str, start: Int, end: Int) -> Span {
-  (opening, rest) = unicode.split_prefix_where(cut_out(plain, start, end), c => not can_end_word(c))
-  (_, closing) = unicode.split_suffix_where(rest, c => not can_end_word(c))
+  (opening, rest) =
+    unicode.split_prefix_where(cut_out(plain, start, end), c => not can_be_at_edge(c))
+  (_, closing) = unicode.split_suffix_where(rest, c => not can_be_at_edge(c))
   bare = Span { start: start + opening.size, end: end - closing.size }
   with_own_brackets(plain, bare, around: Span { start, end })
 }
@@ -279,56 +281,5 @@ const brackets: List<(u8, u8)> = [('(', ')'), ('[', ']'), ('{', '}')]
 // Takes the apostrophes and brackets off a word's ends too, since what's around it decides if
 // they're its own.
 pub fn without_quotes(typed: Str) -> Text {
-  unicode.trim_where(typed, c => is_apostrophe(c) or not can_end_word(c))
-}
-
-pub fn letter_count(text: Str) -> Size { text.char_list().count(is_letter) }
-
-fn has_letter(text: Str) -> Bool { text.chars.any(is_letter) }
-
-fn is_letter(c: Char) -> Bool { unicode.is_letter(c) and not is_sign(c) }
-
-// Unicode calls these letters, but no reader would count them.
-table is_sign(c: Char) -> Bool {
-  '\u{2b9}'..='\u{2ff}'    => unicode.script(c) is :common  // apostrophes, primes and stress marks
-  '\u{374}' or '\u{2e2f}' or '\u{a717}'..='\u{a71f}' or '\u{a788}' => true  // more of those
-  '\u{ff9e}' or '\u{ff9f}' => true  // narrow Japanese accents
-  '\u{640}'                => true  // the stroke that stretches an Arabic word
-  '\u{2139}'               => true  // the emoji for information
-  '\u{115f}' or '\u{1160}' or '\u{3164}' or '\u{ffa0}' => true  // Korean fillers, which are blank
-  else                     => false
-}
-
-fn is_accent(c: Char) -> Bool { unicode.category(c) is :nonspacing_mark | :spacing_mark }
-
-fn is_apostrophe(c: Char) -> Bool { c is '\'' | '’' | '\u{2b9}' | '\u{2bb}'..='\u{2bf}' }
-
-// The Korean and Braille blanks are pasted in as spaces, where a site would drop real ones.
-fn is_gap(c: Char) -> Bool { c.is_space() or c is '\u{3164}' | '\u{ffa0}' | '\u{2800}' }
-
-fn is_hyphen(c: Char) -> Bool { c is '-' | '\u{2010}' | '\u{2011}' }
-
-// A period is left to `pieces`. U+FE10 to U+FE16 are punctuation for upright text.
-fn separates_words(c: Char) -> Bool {
-  is_gap(c)
-    or (ends_clause(c) and c != '.')
-    or c is '¿' | '¡' | '/' | '\u{ff0f}' | '\u{fe10}'..='\u{fe16}'
-    or c is '…' | '‥' | '⋯' | '︙' | '︰'
-    or c is '‒' | '–' | '—' | '―' | '⸺' | '⸻' | '︱' | '︲' | '﹘' | '〜' | '〰'
-}
-
-// The first and last code of each range, in order.
-const clause_ends: List<Int> =
-  unicode.property_ranges("Terminal_Punctuation") else panic("Unicode has that property")
-
-// One of `. , ; : ! ?`, or what another script has in its place.
-fn ends_clause(c: Char) -> Bool {
-  at = clause_ends.partition_point(code => code < Int(c))
-  at % 2 == 1 or clause_ends.get(at) == Int(c)
-}
-
-fn can_end_word(c: Char) -> Bool {
-  if c is '\u{fe0e}' | '\u{fe0f}' { return false }  // These marks belong to an emoji.
-
-  unicode.is_letter(c) or is_apostrophe(c) or is_accent(c) or unicode.category(c) is :decimal_number
+  unicode.trim_where(typed, c => is_apostrophe(c) or not can_be_at_edge(c))
 }

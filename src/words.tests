@@ -140,13 +140,17 @@ test "a sign that belongs to no alphabet isn't a letter" {
 
 expect counted("ʻāina ｶｷ\u{ff9e}") == "ʻāina=4 ｶｷ\u{ff9e}=2"
 
+test "a sign at either edge of a word is part of it" {
+  expect counted("(\u{2c8}moon moon\u{2d0})") == "\u{2c8}moon=4 moon\u{2d0}=4"
+}
+
 test "every letter of these alphabets counts" {
   alphabet = each("Latin", "Greek", "Cyrillic", "Arabic", "Hebrew", "Hiragana")
   letters = chars_with(alphabet).filter(c => unicode.is_letter(c))
   expect letters.filter(c => not adds_a_letter(c)) == []
 }
 
-test "a blank that's as wide as a letter separates words" {
+test "a Korean filler or an empty Braille cell separates words" {
   expect not joins_words(each('\u{3164}', '\u{ffa0}', '\u{2800}'))
 }
 
@@ -188,7 +192,7 @@ test "no character in a word changes how it reads once it's printed" {
   }
 }
 
-test "a draft's words know their places, and blank lines count" {
+test "a draft's words know their places, and empty lines count" {
   draft = read_draft("a — b\r\n\r\nc\n")
   expect draft.map(placed => (placed.line, placed.place)) == [(1, 1), (1, 2), (3, 1)]
 }
