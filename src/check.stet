@@ -6,7 +6,7 @@ import ./digits { Expansion, lengths_for, letters_for, stands_for }
 import ./number { Number }
 import ./pattern
 import ./sparing
-import ./words { Placed }
+import ./drafts { Placed }
 import ./chars
 
 // How many digits past the draft's end are worked out, to tell the poet what comes next.

@@ -7,7 +7,7 @@ data Typed { length: Short, is_blank: Bool }
 fn aligned(draft: [Typed], wanted: [Short]) -> Alignment {
   text = draft.map(typed => (if typed.is_blank { "_" } else { "a" }).repeat(typed.length)).join(" ")
   target = number.parse(wanted.map(length => "{length}").join(""))
-  check(words.read_draft(text, with_blanks: true), target, wanted.size).alignment
+  check(drafts.read_draft(text, with_blanks: true), target, wanted.size).alignment
 }
 
 // How many slips a reading has, and how many written words they blame.

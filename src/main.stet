@@ -6,6 +6,7 @@ import io
 import system
 import ./check
 import ./digits
+import ./drafts
 import ./notes
 import ./number { Number }
 import ./pattern
@@ -97,7 +98,7 @@ fn run_check(target: Number, file: Path?, options: CheckOptions) -> u8 {
   claim before check.check(draft, against, order) {
     against == target and order == options.count and any read_text(path, _) returned text {
       identical(path, file)
-        and draft == words.read_draft(notes.emptied(text), with_blanks: order is not none)
+        and draft == drafts.read_draft(notes.emptied(text), with_blanks: order is not none)
     }
   }
 
@@ -118,7 +119,7 @@ fn run_check(target: Number, file: Path?, options: CheckOptions) -> u8 {
   }
 
   poem = notes.emptied(read_draft_text(file))
-  draft = words.read_draft(poem, with_blanks: options.count is not none)
+  draft = drafts.read_draft(poem, with_blanks: options.count is not none)
   checked = check.check(draft, target, options.count)
   print(report.write(draft, checked, suggesting))
   if checked.passes(draft) { 0 } else { exit_unfinished }

@@ -3,7 +3,8 @@ import ./align { Slip }
 import ./check { Checked, lookahead }
 import ./digits { Expansion }
 import ./word_list { WordList }
-import ./words { Placed, Word }
+import ./drafts { Placed }
+import ./words { Word }
 import ./chars
 
 // Where suggestions come from, and the most to show for one slip.

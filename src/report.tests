@@ -1,8 +1,7 @@
 import ./number
-import ./words
 
 fn reported(number_text: Str, text: Str) -> Text {
-  draft = words.read_draft(text)
+  draft = drafts.read_draft(text)
   write(draft, check.check(draft, number.parse(number_text)), none)
 }
 

@@ -6,7 +6,9 @@ import ./digits { Digit }
 import ./notes
 import ./number { Number }
 import ./pattern
-import ./words { Placed, cut_out }
+import ./drafts { Placed }
+import ./span { cut_out }
+import ./words { Word }
 import ./chars
 
 const blanks_per_line = 6
@@ -27,7 +29,7 @@ pub fn mend(text: Str, number: Number, order: Order) -> Text {
 
 // The notes have been emptied, so nothing here can alter what they say.
 fn mend_poem(text: Str, number: Number, order: Order) -> Text {
-  draft = words.read_draft(text, with_blanks: true)
+  draft = drafts.read_draft(text, with_blanks: true)
   checked = check.check(draft, number, order)
   mended = make_good(text, draft, checked).text()
   if checked.words_to_add() == 0 { return mended }
@@ -42,11 +44,8 @@ spec fn written_for(step: Step, text: Str, draft: [Placed], checked: Checked) ->
   match step {
     :fits(word) => {
       placed = draft.get(word) else return []
-      if 0 <= placed.start <= placed.end <= text.size {
-        [text.bytes[placed.start..placed.end]]
-      } else {
-        []
-      }
+      span = placed.span
+      if span.start <= span.end <= text.size { [text.bytes[span.start..span.end]] } else { [] }
     }
     :slip(slip) => {
       needed = digits.lengths_for(checked.expansion.digits).get(slip.digit) else return []
@@ -68,10 +67,10 @@ fn make_good(text: Str, draft: [Placed], checked: Checked) -> Layout {
       == steps[..at].flat_map(earlier => written_for(earlier, text, draft, checked))
 
     placed = draft[step.word()]
-    layout.ending.add(cut_out(text, done, placed.start))
-    done = placed.end
+    layout.ending.add(cut_out(text, done, placed.span.start))
+    done = placed.span.end
     :slip(slip) = step else {
-      layout.add(cut_out(text, placed.start, placed.end))
+      layout.add(placed.span.cut_from(text))
       continue
     }
 
@@ -80,7 +79,7 @@ fn make_good(text: Str, draft: [Placed], checked: Checked) -> Layout {
       :missing => {
         layout.add(blank(checked.letters_at(slip.digit)))
         layout.ending.push(' ')
-        done = placed.start  // This word has a step of its own to come.
+        done = placed.span.start  // This word has a step of its own to come.
       }
       :extra => if text.get(done) == ' ' {
         done += 1
@@ -139,8 +138,9 @@ fn space_after_last_period(gap: Str) -> Text {
 // Drops the gap's stray underscores where they would be read as a blank, or as part of one.
 fn without_blanks(left: Str, gap: Str, right: Str) -> Text {
   var cleared = "", done = 0
-  for found in words.find("{left}{gap}{right}", with_blanks: true) {
-    if not found.word.is_blank() { continue }
+  text = "{left}{gap}{right}"
+  for found in words.find(text, with_blanks: true) {
+    if chars.has_letter(found.cut_from(text)) { continue }
 
     // This is the part of the blank that's in the gap.
     start = (found.start - left.size).clamp(0, gap.size)
@@ -155,8 +155,9 @@ fn without_blanks(left: Str, gap: Str, right: Str) -> Text {
 
 // Each word as it's typed, with its length.
 fn reading(text: Str) -> List<(Text, Size)> {
-  words.find(text, with_blanks: true).map(found => {
-    (words.without_quotes(cut_out(text, found.start, found.end)), found.word.length())
+  words.find(text, with_blanks: true).map(span => {
+    typed = span.cut_from(text)
+    (words.without_quotes(typed), Word.new(typed).length())
   })
 }
 

@@ -106,19 +106,19 @@ fn expect_good_sheet(text: Str, target: Number, order: Order) {
 }
 
 fn expect_good_poem(text: Str, page: Str, target: Number, order: Order) {
-  on_page = words.read_draft(page, with_blanks: true)
+  on_page = drafts.read_draft(page, with_blanks: true)
   var filled = copy page.bytes
   for placed in on_page.filter(placed => placed.word.is_blank()) {
-    for at in placed.start..placed.end {
+    for at in placed.span.start..placed.span.end {
       if filled[at] == '_' { filled[at] = 'o' }
     }
   }
 
-  poem = words.read_draft(filled.utf8_lossy(), with_blanks: true)
+  poem = drafts.read_draft(filled.utf8_lossy(), with_blanks: true)
   expect check.check(poem, target, order).passes(poem)
 
   // The sheet's words are those that weren't blamed, byte for byte.
-  draft = words.read_draft(text, with_blanks: true)
+  draft = drafts.read_draft(text, with_blanks: true)
   slips = check.check(draft, target, order).alignment.slips
   var kept = copy draft
   for slip in reverse slips {
@@ -127,10 +127,10 @@ fn expect_good_poem(text: Str, page: Str, target: Number, order: Order) {
 
   kept.retain(placed => not placed.word.is_blank())
   written = on_page.filter(placed => not placed.word.is_blank())
-  expect written.map(placed => words.without_quotes(cut_out(page, placed.start, placed.end)))
-    == kept.map(placed => words.without_quotes(cut_out(text, placed.start, placed.end)))
+  expect written.map(placed => words.without_quotes(placed.span.cut_from(page)))
+    == kept.map(placed => words.without_quotes(placed.span.cut_from(text)))
   for at, placed in kept {
-    expect page.contains(cut_out(text, placed.start, placed.end))
+    expect page.contains(placed.span.cut_from(text))
     expect written[at].line == placed.line
   }
 
@@ -138,7 +138,7 @@ fn expect_good_poem(text: Str, page: Str, target: Number, order: Order) {
   var spared = copy text.bytes
   for slip in reverse slips {
     if slip.kind != :missing {
-      spared.remove_range(draft[slip.word].start, draft[slip.word].end)
+      spared.remove_range(draft[slip.word].span.start, draft[slip.word].span.end)
     }
   }
 

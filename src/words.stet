@@ -2,9 +2,10 @@
 import printf
 import unicode
 import ./chars {
-  byte_order_mark, can_be_at_edge, has_letter, is_accent, is_apostrophe, is_hyphen, is_letter,
-  letter_count, separates_words,
+  can_be_at_edge, has_letter, is_accent, is_apostrophe, is_hyphen, is_letter, letter_count,
+  separates_words,
 }
+import ./span { Span, cut_out }
 
 // `text` is safe to print, has no ligatures, and has each accent joined to its letter. A blank is a
 // word with no letters yet.
@@ -49,76 +50,22 @@ pub fn Word.spelling(self) -> Text {
   unicode.name_key(plain)
 }
 
-// A word of a draft. `line` and its `place` on that line both count from 1. It was typed as the
-// draft's bytes from `start` up to `end`.
-pub data Placed { word: Word, line: Int, place: Int, start: Int, end: Int }
-
-spec fn is_placed_in(placed: Placed, text: Str, with_blanks: Bool) -> Bool {
-  text.lines().get(placed.line - 1) is some(line)
-    and split(line, with_blanks).get(placed.place - 1) == placed.word
-}
-
-pub fn read_draft(text: Str, with_blanks: Bool = false) -> List<Placed> {
-  claim result.map(placed => placed.word) == text.lines().flat_map(line => split(line, with_blanks))
-  claim every placed in result { is_placed_in(placed, text, with_blanks) }
-  claim terminates
-
-  var draft = List<Placed>(), unread = text.trim_prefix(byte_order_mark)
-  for line_index, line in text.lines() {
-    // The prover can do without these invariants, but takes several seconds more.
-    invariant draft.map(placed => placed.word)
-      == text.lines()[..line_index].flat_map(done => split(done, with_blanks))
-
-    spec earlier = draft.map(placed => placed.word)
-    line_start = text.size - unread.size
-    for word_index, found in find(line, with_blanks) {
-      // And within a line.
-      invariant draft.map(placed => placed.word) == earlier + split(line, with_blanks)[..word_index]
-      invariant every placed in draft { is_placed_in(placed, text, with_blanks) }
-
-      draft.push(Placed {
-        word: found.word,
-        line: line_index + 1,
-        place: word_index + 1,
-        start: line_start + found.start,
-        end: line_start + found.end,
-      })
-    }
-
-    unread = unread.cut('\n').1 else ""
-  }
-
-  draft
-}
-
 pub fn split(text: Str, with_blanks: Bool = false) -> List<Word> {
-  find(text, with_blanks).map(found => found.word)
+  find(text, with_blanks).map(span => Word.new(span.cut_from(text)))
 }
-
-// A word, and the bytes of a text that it was typed as.
-pub data Found { word: Word, start: Size, end: Size }
-
-type Span { start: Size, end: Size }
-
-fn Span.has(self, at: Size) -> Bool { @start <= at < @end }
-
-fn Span.cut_from(self, text: Str) -> Str { cut_out(text, @start, @end) }
 
 // The words are the same with or without the blanks that are among them. Anything else with no
 // letter in it, such as "&" or "1990", isn't a word.
-pub fn find(text: Str, with_blanks: Bool) -> List<Found> {
+pub fn find(text: Str, with_blanks: Bool) -> List<Span> {
   plain = with_blanks_filled(spaced(text))
-  var found = List<Found>(), done: Int = 0
+  var found = List<Span>(), done: Int = 0
   for piece in pieces(plain) {
     if not has_letter(piece.cut_from(plain)) { continue }
 
     // The quote that closed the last word may have fallen into this piece.
     (span, end) = unwrapped(text, plain, max(piece.start, done), piece.end)
     done = end
-    word = Word.new(span.cut_from(text))
-    if with_blanks or not word.is_blank() {
-      found.push(Found { word, start: span.start, end: span.end })
-    }
+    if with_blanks or has_letter(span.cut_from(text)) { found.push(span) }
   }
 
   found
@@ -150,11 +97,6 @@ fn typed_over(plain: Str) -> Text {
         .join(".")
     })
     .join(" ")
-}
-
-// For offsets that were found in this text, such as a word's.
-pub fn cut_out(text: Str, start: Int, end: Int) -> Str {
-  text.slice(start, end) else panic("a text is split in order, and between characters")
 }
 
 // Has a space for each byte of a separator, so that every word stays where it was.

@@ -173,6 +173,14 @@ test "a word as it's printed is still one word of that length" (chars: List<Char
   expect split(chars.map(c => "{c}").join("")).all(reads_back)
 }
 
+// `find` tells a word from a blank as it was typed, and `Word.is_blank` as it's printed.
+test "composing or printing a character neither gives it a letter nor takes one away" {
+  for c in chars_with("Assigned") {
+    expect has_letter(unicode.nfd("{c}")) == is_letter(c)
+    expect Word.new("{c}").is_blank() != is_letter(c)
+  }
+}
+
 // Drawn characters are seldom the ones that the rules on periods and quotes look at.
 test "however letters and marks are mixed, each word reads back and no letter is lost" (
   keys: [u8],
@@ -192,26 +200,6 @@ test "no character in a word changes how it reads once it's printed" {
   }
 }
 
-test "a draft's words know their places, and empty lines count" {
-  draft = read_draft("a — b\r\n\r\nc\n")
-  expect draft.map(placed => (placed.line, placed.place)) == [(1, 1), (1, 2), (3, 1)]
-}
-
-fn as_typed(text: Str) -> List<Text> {
-  read_draft(text).map(placed => "{cut_out(text, placed.start, placed.end)}")
-}
-
-expect as_typed("\u{feff}“Sea”—\u{fb01}ne\r\n\n  '(cafe\u{301})'...a.m.Rain ‘tin’")
-  == ["Sea", "\u{fb01}ne", "cafe\u{301}", "a.m", "Rain", "tin"]
-
-test "a draft's words know the bytes that they were typed as" (keys: [u8]) {
-  keyboard = "aaB\u{fb01}..--''‘’()_1\u{301}—\u{feff}\r\n ".char_list()
-  text = keys.map(key => "{keyboard[Int(key) % keyboard.size]}").join("")
-  draft = read_draft(text)
-  expect as_typed(text).map(typed => Word.new(typed)) == draft.map(placed => placed.word)
-  expect draft.flat_map(placed => [placed.start, placed.end]).is_sorted()
-}
-
 fn with_blanks(text: Str) -> Text {
   split(text, with_blanks: true).map(word => "{word.text}={word.length()}").join(" ")
 }
@@ -228,24 +216,6 @@ test with_blanks {
 
 expect with_blanks("_song._ *song.*") == "song=4 _=1 song=4"
 expect counted("I ____ _ song") == "I=1 song=4"
-
-test "blanks leave the words as they are, and each becomes one word when it's filled" (keys: [u8]) {
-  keyboard = "aB____...--''‘’(),1\u{301}\n  ".char_list()
-  text = keys.map(key => "{keyboard[Int(key) % keyboard.size]}").join("")
-  draft = read_draft(text, with_blanks: true)
-  expect draft.map(placed => placed.word).filter(word => not word.is_blank()) == split(text)
-
-  var filled = copy text.bytes
-  for placed in draft.filter(placed => placed.word.is_blank()) {
-    for at in placed.start..placed.end {
-      if filled[at] == '_' { filled[at] = 'o' }
-    }
-  }
-
-  expect read_draft(filled.utf8_lossy(), with_blanks: true)
-      .map(placed => (placed.start, placed.end, placed.word.letters))
-    == draft.map(placed => (placed.start, placed.end, placed.word.length()))
-}
 
 table Quotes | opening: Str | closing: Str {
   straight   | "'"          | "'"
@@ -326,7 +296,7 @@ fn run_of(stops: [Stop]) -> Text { stops.map(stop => stop.typed).join("") }
 
 test "a word is read whole, and with none of the punctuation around it" (line: [Quoted], gap: u8) {
   text = line.map(quoted => quoted.typed()).join([" ", ",", "—", ". "][gap % 4])
-  expect find(text, with_blanks: true).map(found => "{cut_out(text, found.start, found.end)}")
+  expect find(text, with_blanks: true).map(span => "{span.cut_from(text)}")
     == line.map(quoted => quoted.word.typed())
 }
 
