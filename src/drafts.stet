@@ -1,7 +1,8 @@
 // A draft's words, each with its place.
 import ./chars { byte_order_mark }
 import ./span { Span }
-import ./words { Word, find, split }
+import ./word { Word }
+import ./words { find, split }
 
 // A word of a draft. `line` and its `place` on that line both count from 1. `span` is where it was
 // typed in the whole draft.

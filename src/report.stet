@@ -4,7 +4,7 @@ import ./check { Checked, lookahead }
 import ./digits { Expansion }
 import ./word_list { WordList }
 import ./drafts { Placed }
-import ./words { Word }
+import ./word { Word }
 import ./chars
 
 // Where suggestions come from, and the most to show for one slip.

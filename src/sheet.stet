@@ -8,7 +8,8 @@ import ./number { Number }
 import ./pattern
 import ./drafts { Placed }
 import ./span { cut_out }
-import ./words { Word }
+import ./word { Word }
+import ./words
 import ./chars
 
 const blanks_per_line = 6

@@ -1,5 +1,5 @@
 // The poet's word list, and the replacements that are offered from it.
-import ./words { Word }
+import ./word { Word }
 import ./chars
 
 pub type WordList { entries: List<Entry> }

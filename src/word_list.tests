@@ -1,4 +1,5 @@
 import unicode
+import ./words
 
 fn offered(list: Str, letters: Size, replaced: Str?, limit: Int = 9) -> Text {
   WordList.new(words.split(list))

@@ -1,54 +1,9 @@
-// What a word is, and how many letters it has. Drafts and word lists are both read here.
-import printf
+// Finds the words in a text. Drafts and word lists are both read here.
 import unicode
-import ./chars {
-  can_be_at_edge, has_letter, is_accent, is_apostrophe, is_hyphen, is_letter, letter_count,
-  separates_words,
-}
+import ./chars { can_be_at_edge, has_letter, is_apostrophe, is_letter, separates_words }
 import ./span { Span, cut_out }
-
-// `text` is safe to print, has no ligatures, and has each accent joined to its letter. A blank is a
-// word with no letters yet.
-pub type Word { pub readonly text: Text, pub readonly letters: Size }
-  claim @letters == letter_count(@text)
-
-pub fn Word.new(typed: Str) -> Word {
-  text = unicode.nfc(printf.replace_control_chars(without_ligatures(typed)))
-  Word { text, letters: letter_count(text) }
-}
-
-pub fn Word.is_blank(self) -> Bool { @letters == 0 }
-
-// How many letters it has, or will have once it's filled.
-pub fn Word.length(self) -> Size {
-  if @is_blank() { @text.bytes.count(byte => byte == '_') } else { @letters }
-}
-
-// Text that's copied from a PDF often has one character for "fi" or "ffl". Armenian's "և" began as
-// a ligature, but is now a letter of its alphabet.
-fn without_ligatures(typed: Str) -> Text {
-  if typed.bytes.is_ascii() { return typed }
-
-  var text = ""
-  for c in typed.chars {
-    plain = unicode.nfkc("{c}")
-    is_ligature = is_letter(c) and c != 'և' and letter_count(plain) > 1 and not plain.has(' ')
-    if is_ligature { text.add(plain) } else { text.push_char(c) }
-  }
-
-  text
-}
-
-// The word without its case, its invisible characters or its style of apostrophe and hyphen.
-pub fn Word.spelling(self) -> Text {
-  var plain = ""
-  for c in @text.chars {
-    if unicode.is_default_ignorable(c) { continue }
-    plain.push_char(if is_apostrophe(c) { '\'' } else if is_hyphen(c) { '-' } else { c })
-  }
-
-  unicode.name_key(plain)
-}
+import ./word { Word }
+import ./words/abbreviations { is_abbreviation }
 
 pub fn split(text: Str, with_blanks: Bool = false) -> List<Word> {
   find(text, with_blanks).map(span => Word.new(span.cut_from(text)))
@@ -127,27 +82,6 @@ fn pieces(plain: Str) -> List<Span> {
   }
 
   spans
-}
-
-// Whether a period between these two is inside a word, as in "a.m.", "Jr.’s" or "U.S.-made".
-fn is_abbreviation(before: Str, after: Str) -> Bool {
-  next = after.char_list().first() else return false
-  if is_hyphen(next) { return true }
-  if Word.new(after).letters != 1 { return false }
-
-  is_apostrophe(next) or (is_letter(next) and ends_in_single_letter(Word.new(before)))
-}
-
-// "a", "ex-G" and "l'O" do, but "don't" doesn't.
-fn ends_in_single_letter(word: Word) -> Bool {
-  if word.letters == 1 { return true }
-
-  (_, last_part) = unicode.split_suffix_where(word.text, c => not is_hyphen(c))
-  match last_part.char_list().filter(c => not is_accent(c)) {
-    [] => false
-    [last] => is_letter(last)
-    [.., mark, last] => is_apostrophe(mark) and is_letter(last) and letter_count(last_part) == 2
-  }
 }
 
 // Finds the word in a piece, and where the punctuation that it's wrapped in ends. An apostrophe

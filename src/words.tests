@@ -1,3 +1,5 @@
+import ./chars { letter_count }
+
 fn counted(text: Str) -> Text {
   split(text).map(word => "{word.text}={word.letters}").join(" ")
 }
