@@ -31,7 +31,8 @@ fn is_space(c: Char) -> Bool { c.is_space() or c is '\u{3164}' | '\u{ffa0}' | '\
 
 pub fn is_hyphen(c: Char) -> Bool { c is '-' | '\u{2010}' | '\u{2011}' }
 
-// A period is left to `pieces`. U+FE10 to U+FE16 are punctuation for upright text.
+// A period may be inside a word, so it's left out. U+FE10 to U+FE16 are punctuation for upright
+// text.
 pub fn separates_words(c: Char) -> Bool {
   is_space(c)
     or (ends_clause(c) and c != '.')
