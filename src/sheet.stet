@@ -10,6 +10,7 @@ import ./drafts { Placed }
 import ./span { cut_out }
 import ./word { Word }
 import ./words
+import ./words/edges
 import ./chars
 
 const blanks_per_line = 6
@@ -158,7 +159,7 @@ fn without_blanks(left: Str, gap: Str, right: Str) -> Text {
 fn reading(text: Str) -> List<(Text, Size)> {
   words.find(text, with_blanks: true).map(span => {
     typed = span.cut_from(text)
-    (words.without_quotes(typed), Word.new(typed).length())
+    (edges.without_edge_marks(typed), Word.new(typed).length())
   })
 }
 

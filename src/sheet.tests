@@ -127,8 +127,8 @@ fn expect_good_poem(text: Str, page: Str, target: Number, order: Order) {
 
   kept.retain(placed => not placed.word.is_blank())
   written = on_page.filter(placed => not placed.word.is_blank())
-  expect written.map(placed => words.without_quotes(placed.span.cut_from(page)))
-    == kept.map(placed => words.without_quotes(placed.span.cut_from(text)))
+  expect written.map(placed => edges.without_edge_marks(placed.span.cut_from(page)))
+    == kept.map(placed => edges.without_edge_marks(placed.span.cut_from(text)))
   for at, placed in kept {
     expect page.contains(placed.span.cut_from(text))
     expect written[at].line == placed.line

@@ -1,4 +1,5 @@
-import ./chars { letter_count }
+import unicode
+import ./chars { is_letter, letter_count }
 
 fn counted(text: Str) -> Text {
   split(text).map(word => "{word.text}={word.letters}").join(" ")
