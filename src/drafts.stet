@@ -2,7 +2,7 @@
 import ./chars { byte_order_mark }
 import ./span { Span }
 import ./word { Word }
-import ./words { find, split }
+import ./words { find, split, words_at }
 
 // A word of a draft. `line` and its `place` on that line both count from 1. `span` is where it was
 // typed in the whole draft.
@@ -26,13 +26,15 @@ pub fn read_draft(text: Str, with_blanks: Bool = false) -> List<Placed> {
 
     spec earlier = draft.map(placed => placed.word)
     line_start = text.size - unread.size
-    for word_index, span in find(line, with_blanks) {
+    spans = find(line, with_blanks)
+    for word_index, word in take words_at(line, spans) {
       // And within a line.
       invariant draft.map(placed => placed.word) == earlier + split(line, with_blanks)[..word_index]
       invariant every placed in draft { is_placed_in(placed, text, with_blanks) }
 
+      span = spans[word_index]
       draft.push(Placed {
-        word: Word.new(span.cut_from(line)),
+        word,
         line: line_index + 1,
         place: word_index + 1,
         span: Span { start: line_start + span.start, end: line_start + span.end },

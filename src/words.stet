@@ -9,7 +9,11 @@ import ./words/pieces { pieces }
 import ./words/quotes { unwrapped }
 
 pub fn split(text: Str, with_blanks: Bool = false) -> List<Word> {
-  find(text, with_blanks).map(span => Word.new(span.cut_from(text)))
+  words_at(text, find(text, with_blanks))
+}
+
+pub fn words_at(text: Str, spans: [Span]) -> List<Word> {
+  spans.map(span => Word.new(span.cut_from(text)))
 }
 
 // Where each word was typed. The words are the same with or without the blanks that are among them.
