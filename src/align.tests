@@ -1,3 +1,5 @@
+import ./typing { Short }
+
 const pi: List<Size> = [3, 1, 4, 1, 5, 9, 2, 6, 5, 3, 5, 8, 9, 7, 9, 3, 2, 3, 8, 4]
 
 fn against_pi(lengths: [Size]) -> Text {
@@ -33,9 +35,6 @@ test "the steps go through every word, with a missing one before the word that f
     :fits(4),
   ]
 }
-
-// With few lengths, runs and ties are common.
-type Short = Int where 1 <= it <= 3
 
 // Digits that go round in a cycle, as a fraction's do.
 fn cycled(first: Short, rest: [Short], count: Size) -> List<Size> {

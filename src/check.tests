@@ -1,5 +1,4 @@
-// With few lengths, runs and ties are common.
-type Short = Int where 1 <= it <= 3
+import ./typing { Short }
 
 data Typed { length: Short, is_blank: Bool }
 

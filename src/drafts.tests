@@ -1,3 +1,5 @@
+import ./typing { typed_on, with_blanks_filled }
+
 test "a draft's words know their places, and empty lines count" {
   draft = read_draft("a — b\r\n\r\nc\n")
   expect draft.map(placed => (placed.line, placed.place)) == [(1, 1), (1, 2), (3, 1)]
@@ -11,27 +13,19 @@ expect as_typed("\u{feff}“Sea”—\u{fb01}ne\r\n\n  '(cafe\u{301})'...a.m.Rai
   == ["Sea", "\u{fb01}ne", "cafe\u{301}", "a.m", "Rain", "tin"]
 
 test "a draft's words know the bytes that they were typed as" (keys: [u8]) {
-  keyboard = "aaB\u{fb01}..--''‘’()_1\u{301}—\u{feff}\r\n ".char_list()
-  text = keys.map(key => "{keyboard[Int(key) % keyboard.size]}").join("")
+  keyboard = "aaB\u{fb01}..--''‘’()_1\u{301}—\u{feff}\r\n "
+  text = typed_on(keyboard, keys)
   draft = read_draft(text)
   expect as_typed(text).map(typed => Word.new(typed)) == draft.map(placed => placed.word)
   expect draft.flat_map(placed => [placed.span.start, placed.span.end]).is_sorted()
 }
 
 test "blanks leave the words as they are, and each becomes one word when it's filled" (keys: [u8]) {
-  keyboard = "aB____...--''‘’(),1\u{301}\n  ".char_list()
-  text = keys.map(key => "{keyboard[Int(key) % keyboard.size]}").join("")
+  keyboard = "aB____...--''‘’(),1\u{301}\n  "
+  text = typed_on(keyboard, keys)
   draft = read_draft(text, with_blanks: true)
   expect draft.map(placed => placed.word).filter(word => not word.is_blank()) == split(text)
-
-  var filled = copy text.bytes
-  for placed in draft.filter(placed => placed.word.is_blank()) {
-    for at in placed.span.start..placed.span.end {
-      if filled[at] == '_' { filled[at] = 'o' }
-    }
-  }
-
-  expect read_draft(filled.utf8_lossy(), with_blanks: true)
+  expect read_draft(with_blanks_filled(text), with_blanks: true)
       .map(placed => (placed.span.start, placed.span.end, placed.word.letters))
     == draft.map(placed => (placed.span.start, placed.span.end, placed.word.length()))
 }

@@ -2,6 +2,7 @@
 import unicode
 import server/scenarios { CommandResult, read_file, run_command, write_file }
 import ./poet { Draft, Spelling, Stroke }
+import ./typing { typed_on }
 
 fn with_tool(scene: fn()) {
   scenarios.run(
@@ -626,10 +627,10 @@ test "a draft is refused just when a note would hide what the poet sees on anoth
   lines: [(Bool, List<u8>)],
   has_order_mark: Bool,
 ) with scenarios {
-  keyboard = "aaa_1#.\u{feff}    \t\u{a0}\u{3000}{other_breaks}".char_list()
+  keyboard = "aaa_1#.\u{feff}    \t\u{a0}\u{3000}{other_breaks}"
   var draft = if has_order_mark { "\u{feff}" } else { "" }
   for (is_note, keys) in lines {
-    typed = keys.first_items(4).map(key => "{keyboard[Int(key) % keyboard.size]}").join("")
+    typed = typed_on(keyboard, keys.first_items(4))
     draft.add(if is_note { "#{typed}\n" } else { "{typed}\n" })
   }
 

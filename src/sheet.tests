@@ -1,4 +1,5 @@
 import ./number
+import ./typing { Short, texts_of, typed_on, with_blanks_filled }
 
 // A whole number's digits are the lengths that it asks for.
 fn sheet(lengths: Str, text: Str) -> Text { mend(text, number.parse(lengths), lengths.size) }
@@ -106,15 +107,7 @@ fn expect_good_sheet(text: Str, target: Number, order: Order) {
 }
 
 fn expect_good_poem(text: Str, page: Str, target: Number, order: Order) {
-  on_page = drafts.read_draft(page, with_blanks: true)
-  var filled = copy page.bytes
-  for placed in on_page.filter(placed => placed.word.is_blank()) {
-    for at in placed.span.start..placed.span.end {
-      if filled[at] == '_' { filled[at] = 'o' }
-    }
-  }
-
-  poem = drafts.read_draft(filled.utf8_lossy(), with_blanks: true)
+  poem = drafts.read_draft(with_blanks_filled(page), with_blanks: true)
   expect check.check(poem, target, order).passes(poem)
 
   // The sheet's words are those that weren't blamed, byte for byte.
@@ -126,6 +119,7 @@ fn expect_good_poem(text: Str, page: Str, target: Number, order: Order) {
   }
 
   kept.retain(placed => not placed.word.is_blank())
+  on_page = drafts.read_draft(page, with_blanks: true)
   written = on_page.filter(placed => not placed.word.is_blank())
   expect written.map(placed => edges.without_edge_marks(placed.span.cut_from(page)))
     == kept.map(placed => edges.without_edge_marks(placed.span.cut_from(text)))
@@ -149,16 +143,13 @@ fn ink(text: [u8]) -> List<u8> {
   copy text.filter(byte => byte != ' ' and byte != '_').trim_end()
 }
 
-// Short words are the ones that a period can join.
-type Short = Int where 1 <= it <= 3
-
 test "however letters and marks are mixed, the sheet is good" (
   keys: [u8],
   first: Short,
   rest: [Short],
 ) {
-  keyboard = "aaaB\u{fb01}___....--''‘’(),1\u{301}\u{2bc}\u{feff}##\r\n\n   ".char_list()
-  text = keys.map(key => "{keyboard[Int(key) % keyboard.size]}").join("")
+  keyboard = "aaaB\u{fb01}___....--''‘’(),1\u{301}\u{2bc}\u{feff}##\r\n\n   "
+  text = typed_on(keyboard, keys)
   lengths = "{first}{rest.map(length => "{length}").join("")}"
   expect_good_sheet(text, number.parse(lengths), lengths.size)
 }
@@ -167,27 +158,18 @@ test "the sheet is good for any text" (text: Text, order: u8) {
   expect_good_sheet(text, number.parse("sqrt:2"), Int(order) % 20 + 1)
 }
 
-fn texts_of(size: Size, keyboard: Str) -> List<Text> {
-  if size == 0 { return [""] }
-  texts_of(size - 1, keyboard).flat_map(text => keyboard.char_list().map(key => "{text}{key}"))
+// The keys that some of the rules look at, and the numbers to mend their drafts against.
+table Keys | keyboard: Str    | numbers: Str {
+  joining  | "a_.-' "         | "1 2 11 21 121"
+  wrapping | "a_.'()"         | "1 2 12"
+  notes    | "a_#\u{feff}\n " | "1 2 12"
 }
 
 test "the sheet is good for every draft of five keys that the rules look at" {
   set_time_limit(120s)
-  lengths = each("1", "2", "11", "21", "121")
-  for text in texts_of(5, "a_.-' ") { expect_good_sheet(text, number.parse(lengths), lengths.size) }
-}
-
-test "the sheet is good for every draft of five keys that can wrap a word" {
-  set_time_limit(120s)
-  lengths = each("1", "2", "12")
-  for text in texts_of(5, "a_.'()") { expect_good_sheet(text, number.parse(lengths), lengths.size) }
-}
-
-test "the sheet is good for every draft of five keys that can make a note" {
-  set_time_limit(120s)
-  lengths = each("1", "2", "12")
-  for text in texts_of(5, "a_#\u{feff}\n ") {
+  keys = each(Keys.all)
+  lengths = each(keys.numbers.words().list())
+  for text in texts_of(5, keys.keyboard) {
     expect_good_sheet(text, number.parse(lengths), lengths.size)
   }
 }

@@ -1,5 +1,6 @@
 import unicode
 import ./chars { is_letter, letter_count }
+import ./typing { Short, typed_on }
 
 fn counted(text: Str) -> Text {
   split(text).map(word => "{word.text}={word.letters}").join(" ")
@@ -86,16 +87,14 @@ table Joint   | typed: Str | is_hyphen: Bool {
   modifier    | "\u{2bc}"  | false
 }
 
-type Few = Int where 1 <= it <= 3
-
 // A part of a word that leads up to the next, such as "ex-" or "l'".
-data Lead { letters: Few, joint: Joint }
+data Lead { letters: Short, joint: Joint }
 
 test "a period joins just the single letters, whatever leads up to the first" (
   leads: [Lead],
   letter: Letter,
-  before: Few,
-  after: Few,
+  before: Short,
+  after: Short,
 ) {
   start = leads.map(lead => letter.typed.repeat(lead.letters) + lead.joint.typed).join("")
   stands_alone = match leads.reversed() {
@@ -184,13 +183,11 @@ test "composing or printing a character neither gives it a letter nor takes one 
   }
 }
 
-// Drawn characters are seldom the ones that the rules on periods and quotes look at.
 test "however letters and marks are mixed, each word reads back and no letter is lost" (
   keys: [u8],
 ) {
-  keyboard =
-    "aaBé\u{fb01}..-''‘’”()1\u{301}\u{2bc}\u{374}\u{640}\u{ad}\u{200e}\u{fe0f} ".char_list()
-  text = keys.map(key => "{keyboard[Int(key) % keyboard.size]}").join("")
+  keyboard = "aaBé\u{fb01}..-''‘’”()1\u{301}\u{2bc}\u{374}\u{640}\u{ad}\u{200e}\u{fe0f} "
+  text = typed_on(keyboard, keys)
   expect split(text).all(reads_back)
   expect lengths(text).sum()
     == text.count("a") + text.count("B") + text.count("é") + 2 * text.count("\u{fb01}")
