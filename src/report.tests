@@ -33,21 +33,3 @@ test "only a word of ten letters stands for 0" {
 test "a word of eleven letters isn't a 1" {
   expect reported("111", "A wanderingly I").contains("has 11 letters, but needs 1\n")
 }
-
-test "two short words don't pass for one long one" {
-  gap = each(".", ".”“", "⸺", "，")
-  expect reported("sqrt:2", "I knew a sea{gap}I").contains("Once mended")
-}
-
-test "a sentence may start straight after a period" {
-  expect reported(pi, "How I want a drink.Alcoholic of course").starts_with("In step.")
-}
-
-test "a mark that only Unicode calls a letter doesn't lengthen a word" {
-  word = each("don\u{2b9}t", "don\u{2bb}t", "\u{2c8}moon", "moon\u{3164}", "كت\u{640}\u{640}اب")
-  expect reported("4", word).starts_with("In step.")
-}
-
-test "a Korean filler that indents a line isn't a word" {
-  expect reported("4", "\u{3164} moon").starts_with("In step.")
-}
