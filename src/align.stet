@@ -125,6 +125,26 @@ pub spec fn explains(
     and explains(lengths, wanted, slips[..slips.size - 1], last.word, last.digit)
 }
 
+// It has fewer slips, or else as many and spells at least as many digits.
+pub spec fn is_as_good(chosen: Alignment, other: Alignment) -> Bool {
+  chosen.slips.size < other.slips.size
+    or (chosen.slips.size == other.slips.size and chosen.digits_spelled >= other.digits_spelled)
+}
+
+// No other reading of the whole draft is better.
+pub spec fn is_best(chosen: Alignment, lengths: [Size], wanted: [Size]) -> Bool {
+  every other: Alignment {
+    if explains(lengths, wanted, other.slips, lengths.size, other.digits_spelled) {
+      is_as_good(chosen, other)
+    }
+  }
+}
+
+// The slip is at one of the first `words` words, and uses no digit past the last.
+pub spec fn is_inside(slip: Slip, words: Int, wanted: [Size]) -> Bool {
+  slip.word < words and slip.digit + slip.kind.digits <= wanted.size
+}
+
 // How many written words these slips call wrong or extra. A blank isn't written.
 pub spec fn words_blamed(slips: [Slip], is_written: [Bool]) -> Int {
   slips.count(slip => slip.kind != :missing and is_written.get(slip.word) == true)
@@ -167,27 +187,13 @@ pub fn align(lengths: [Size], wanted: [Size]) -> Alignment {
   claim explains(lengths, wanted, result.slips, lengths.size, result.digits_spelled)
   claim result.digits_spelled <= digits_needed(lengths.size)
   claim result.slips.size <= lengths.size
-  claim every slip in result.slips {
-    slip.word < lengths.size and slip.digit + slip.kind.digits <= wanted.size
-  }
-
-  claim every other: List<Slip> {
-    every digit: Size {
-      if explains(lengths, wanted, other, lengths.size, digit) {
-        result.slips.size < other.size
-          or (result.slips.size == other.size and result.digits_spelled >= digit)
-      }
-    }
-  } by {
-    reach_is_furthest(lengths, wanted, other, lengths.size, digit)
-  }
-
+  claim every slip in result.slips { is_inside(slip, lengths.size, wanted) }
+  claim is_best(result, lengths, wanted) by { every_reading_is_reached(lengths, wanted) }
   claim result.slips.is_empty() == in_step(lengths, wanted, 0, lengths.size, 0)
 
   // A draft that's in step for all the digits and goes on has its extra words at the end.
   claim if in_step(lengths, wanted, 0, wanted.size, 0) {
-    result.slips.size == lengths.size - wanted.size
-      and every at, slip in result.slips { slip.kind == :extra and slip.word == wanted.size + at }
+    result.slips.size == lengths.size - wanted.size and are_extra_from(result.slips, wanted.size)
   }
 
   start = Frontier { slips: 0, words: [read_on(lengths, wanted, 0, 0)] }
@@ -206,9 +212,7 @@ pub fn align(lengths: [Size], wanted: [Size]) -> Alignment {
       slips = trace_back(lengths, wanted, start, frontier.slips, offset)
       proof path_explains(lengths, wanted, slips, offset)
       prove if in_step(lengths, wanted, 0, wanted.size, 0) {
-        slips.size == lengths.size - wanted.size and every index, slip in slips {
-          slip.kind == :extra and slip.word == wanted.size + index
-        }
+        slips.size == lengths.size - wanted.size and are_extra_from(slips, wanted.size)
       } by {
         reach_by_extras(lengths, wanted, lengths.size - wanted.size)
         extras_come_last(lengths, wanted, slips)

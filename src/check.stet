@@ -1,7 +1,7 @@
 // Checks a draft against a number.
 part proofs/check
 
-import ./align { Alignment, Slip, explains }
+import ./align { Alignment, Slip, explains, is_as_good }
 import ./digits { Expansion, lengths_for, letters_for, stands_for }
 import ./number { Number }
 import ./pattern
@@ -61,21 +61,15 @@ pub spec fn mended_lengths(draft: [Placed], checked: Checked) -> [Size] {
   )
 }
 
-// It has fewer slips, or else as many and spells at least as many digits.
-pub spec fn is_as_good(chosen: Alignment, other: Alignment) -> Bool {
-  chosen.slips.size < other.slips.size
-    or (chosen.slips.size == other.slips.size and chosen.digits_spelled >= other.digits_spelled)
-}
-
 // The slip points at a word of the draft, and at a digit that has been worked out.
-pub spec fn is_inside(slip: Slip, draft: [Placed], checked: Checked) -> Bool {
+pub spec fn can_be_looked_up(slip: Slip, draft: [Placed], checked: Checked) -> Bool {
   slip.word < draft.size and slip.digit < checked.expansion.digits.size
 }
 
 // All that a report looks up is there.
 pub spec fn is_reportable(checked: Checked, draft: [Placed]) -> Bool {
   checked.expansion.digits.size >= checked.alignment.digits_spelled + lookahead
-    and every slip in checked.alignment.slips { is_inside(slip, draft, checked) }
+    and every slip in checked.alignment.slips { can_be_looked_up(slip, draft, checked) }
 }
 
 pub fn check(draft: [Placed], number: Number, order: Order? = none) -> Checked {

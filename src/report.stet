@@ -43,7 +43,7 @@ pub fn write(draft: [Placed], checked: Checked, suggesting: Suggesting?) -> Text
 }
 
 fn describe(slip: Slip, draft: [Placed], checked: Checked) -> Text {
-  proved require check.is_inside(slip, draft, checked)
+  proved require check.can_be_looked_up(slip, draft, checked)
 
   placed = draft[slip.word]
   word = placed.word
@@ -73,7 +73,7 @@ spec fn fits(word: Word, digit: Int) -> Bool {
 
 // Returns none for an extra word, which only has to be taken out.
 fn suggestions(slip: Slip, draft: [Placed], checked: Checked, source: Suggesting) -> List<Word>? {
-  proved require check.is_inside(slip, draft, checked)
+  proved require check.can_be_looked_up(slip, draft, checked)
 
   claim (result is none) == (slip.kind == :extra)
   claim if result is some(found) {

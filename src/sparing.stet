@@ -6,7 +6,7 @@
 // slips is known by now, which leaves only a band along the table's diagonal.
 part proofs/sparing
 
-import ./align { Alignment, Slip, explains, words_blamed }
+import ./align { Alignment, Slip, explains, is_best, is_inside, words_blamed }
 
 // A reading costs `slip_cost` for each slip, and 1 more for each written word that it blames.
 type Cost = i128 where 0 <= it <= impossible
@@ -40,7 +40,7 @@ pub fn spare_words(
   proved require is_written.size == lengths.size
   proved require explains(lengths, wanted, found.slips, lengths.size, found.digits_spelled)
   proved require every slip in found.slips { is_inside(slip, lengths.size, wanted) }
-  proved require has_fewest_slips(found, lengths, wanted)
+  proved require is_best(found, lengths, wanted)
 
   claim result.slips.size == found.slips.size and result.digits_spelled == found.digits_spelled
   claim explains(lengths, wanted, result.slips, lengths.size, result.digits_spelled)
@@ -72,19 +72,6 @@ pub fn spare_words(
   proof cheapest_is_best(band, found)
   slips = band.trace_back(band.first_row(), lengths.size, found.digits_spelled).slips
   if count_blamed(slips, is_written) < blamed { Alignment { ..found, slips } } else { found }
-}
-
-pub spec fn has_fewest_slips(found: Alignment, lengths: [Size], wanted: [Size]) -> Bool {
-  every other: List<Slip> {
-    every digit: Size {
-      if explains(lengths, wanted, other, lengths.size, digit) { found.slips.size <= other.size }
-    }
-  }
-}
-
-// The slip is at one of the first `words` words, and uses no digit past the last.
-pub spec fn is_inside(slip: Slip, words: Int, wanted: [Size]) -> Bool {
-  slip.word < words and slip.digit + slip.kind.digits <= wanted.size
 }
 
 fn count_blamed(slips: [Slip], is_written: [Bool]) -> Size {

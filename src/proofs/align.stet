@@ -123,7 +123,7 @@ proof fn extras_come_last(lengths: [Size], wanted: [Size], slips: [Slip]) {
   require in_step(lengths, wanted, 0, wanted.size, 0),
     is_path(lengths, wanted, slips, 0, -slips.size)
 
-  claim every at, slip in slips { slip.kind == :extra and slip.word == wanted.size + at }
+  claim are_extra_from(slips, wanted.size)
 
   if slips.size > 0 { extras_come_last(lengths, wanted, slips[..slips.size - 1]) }
 }
@@ -188,6 +188,17 @@ proof fn reach_is_furthest(lengths: [Size], wanted: [Size], slips: [Slip], word:
       max(wrong_length, max(missing, extra)),
       offset,
     )
+  }
+}
+
+// Every reading of the whole draft shows on the frontier for its number of slips.
+proof fn every_reading_is_reached(lengths: [Size], wanted: [Size]) {
+  claim every other: Alignment {
+    if explains(lengths, wanted, other.slips, lengths.size, other.digits_spelled) {
+      lengths.size <= reach(lengths, wanted, other.slips.size, other.digits_spelled - lengths.size)
+    }
+  } by {
+    reach_is_furthest(lengths, wanted, other.slips, lengths.size, other.digits_spelled)
   }
 }
 

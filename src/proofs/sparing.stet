@@ -133,7 +133,7 @@ proof fn cheapest_is_best(band: Band, found: Alignment) {
   require explains(band.lengths, band.wanted, found.slips, words, digits)
   require band.ahead == (found.slips.size + (digits - words)) / 2
   require band.behind == (found.slips.size - (digits - words)) / 2
-  require has_fewest_slips(found, band.lengths, band.wanted)
+  require is_best(found, band.lengths, band.wanted)
 
   claim cheapest(band, words, digits).size == found.slips.size
   claim explains(band.lengths, band.wanted, cheapest(band, words, digits), words, digits)
