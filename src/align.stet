@@ -226,20 +226,6 @@ pub fn align(lengths: [Size], wanted: [Size]) -> Alignment {
   }
 }
 
-// Take one word out of a poem that's in step. Unless the rest still is, that's one missing word.
-pub proof fn one_missing_word_is_one_slip(lengths: [Size], wanted: [Size], gap: Size) {
-  require gap < lengths.size, wanted.size >= digits_needed(lengths.size)
-  require lengths == wanted[..gap] + wanted[gap + 1..lengths.size + 1]
-  require lengths != wanted[..lengths.size]
-
-  claim if align(lengths, wanted) returns alignment {
-    alignment.slips is [slip] and slip.kind == :missing
-  }
-
-  dropped: List<Slip> = [Slip { kind: :missing, word: gap, digit: gap }]
-  prove explains(lengths, wanted, dropped, lengths.size, lengths.size + 1)
-}
-
 // Reads on from a word for as long as the draft stays in step, and returns where that ends.
 fn read_on(lengths: [Size], wanted: [Size], from: Int, offset: Int) -> Size {
   proved require 0 <= from <= lengths.size, 0 <= from + offset, offset <= lengths.size

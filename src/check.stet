@@ -17,6 +17,25 @@ pub type Order = Int where it >= 1
 
 pub data Checked { expansion: Expansion, alignment: Alignment, order: Order? }
 
+// The length of the word that stands for the digit at this position.
+pub fn Checked.letters_at(self, digit: Size) -> Size {
+  proved require digit < @expansion.digits.size
+
+  letters_for(@expansion.digits[digit])
+}
+
+// How many words the poem will be short of its order, once it's mended.
+pub fn Checked.words_to_add(self) -> Int {
+  ordered = @order else return 0
+  ordered - @alignment.digits_spelled
+}
+
+pub fn Checked.passes(self, draft: [Placed]) -> Bool {
+  @alignment.slips.is_empty()
+    and @words_to_add() == 0
+    and not draft.any(placed => placed.word.is_blank())
+}
+
 // A poem of this many words isn't too long.
 pub spec fn is_within(count: Int, order: Order?) -> Bool {
   if order is some(ordered) { count <= ordered } else { true }
@@ -173,18 +192,6 @@ pub fn check(draft: [Placed], number: Number, order: Order? = none) -> Checked {
   Checked { expansion, alignment, order }
 }
 
-// How many words the poem will be short of its order, once it's mended.
-pub fn Checked.words_to_add(self) -> Int {
-  ordered = @order else return 0
-  ordered - @alignment.digits_spelled
-}
-
-pub fn Checked.passes(self, draft: [Placed]) -> Bool {
-  @alignment.slips.is_empty()
-    and @words_to_add() == 0
-    and not draft.any(placed => placed.word.is_blank())
-}
-
 // Mend a draft's slips with any words of the right lengths, and the poem has none at its next
 // check.
 pub proof fn mended_poem_passes(draft: [Placed], poem: [Placed], number: Number, order: Order?) {
@@ -242,11 +249,4 @@ pub proof fn one_missing_word_is_one_slip(
       prove is_as_good(short.alignment, other.alignment)
     }
   }
-}
-
-// The length of the word that stands for the digit at this position.
-pub fn Checked.letters_at(self, digit: Size) -> Size {
-  proved require digit < @expansion.digits.size
-
-  letters_for(@expansion.digits[digit])
 }
