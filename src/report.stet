@@ -1,5 +1,5 @@
 // Puts the result of a check into words for the poet.
-import ./align { Slip }
+import ./align { Step }
 import ./check { Checked, lookahead }
 import ./digits { Expansion }
 import ./word_list { WordList }
@@ -17,18 +17,13 @@ pub fn write(draft: [Placed], checked: Checked, suggesting: Suggesting?) -> Text
 
   var report = "", blanks_to_fill = 0
   for step in checked.alignment.steps(draft.size) {
-    match step {
-      :slip(slip) => {
-        report.add("{describe(slip, draft, checked)}\n")
-        if suggesting is some(source) and suggestions(slip, draft, checked, source) is some(found) {
-          report.add("  {offer(found)}\n")
-        }
-      }
-      :fits(word) => if draft[word].word.is_blank() {
-        report.add(still_to_fill(draft[word], suggesting))
-        blanks_to_fill += 1
-      }
+    line = describe(step, draft, checked) else continue
+    report.add("{place(draft[step.word()])}: {line}\n")
+    if suggesting is some(source) and suggestions(step, draft, checked, source) is some(found) {
+      report.add("  {offer(found)}\n")
     }
+
+    if step is :fits(_) { blanks_to_fill += 1 }
   }
 
   report.add("{verdict(draft, checked)}\n")
@@ -42,58 +37,72 @@ pub fn write(draft: [Placed], checked: Checked, suggesting: Suggesting?) -> Text
   report
 }
 
-fn describe(slip: Slip, draft: [Placed], checked: Checked) -> Text {
-  proved require check.can_be_looked_up(slip, draft, checked)
+// The step's word, and its digit if it's a slip, are there to be looked up.
+spec fn is_known(step: Step, draft: [Placed], checked: Checked) -> Bool {
+  match step {
+    :fits(word) => word < draft.size
+    :slip(slip) => check.can_be_looked_up(slip, draft, checked)
+  }
+}
 
-  placed = draft[slip.word]
-  word = placed.word
+// Returns none for a written word that fits, which leaves nothing to do.
+fn describe(step: Step, draft: [Placed], checked: Checked) -> Text? {
+  proved require is_known(step, draft, checked)
+
+  word = draft[step.word()].word
+  :slip(slip) = step else {
+    if not word.is_blank() { return none }
+    return "a blank of {letters(word.length())} is still to fill"
+  }
+
   needed = checked.letters_at(slip.digit)
-  problem = match slip.kind {
+  match slip.kind {
     :wrong_length => "\"{word.text}\" has {letters(word.length())}, but needs {needed}"
     :missing => "a word of {letters(needed)} is missing before \"{word.text}\""
     :extra => "\"{word.text}\" is an extra word"
   }
-
-  "{place(placed)}: {problem}"
 }
 
 fn place(placed: Placed) -> Text { "line {placed.line}, word {placed.place}" }
 
-// The lines for a blank that fits.
-fn still_to_fill(blank: Placed, suggesting: Suggesting?) -> Text {
-  needed = blank.word.length()
-  line = "{place(blank)}: a blank of {letters(needed)} is still to fill\n"
-  source = suggesting else return line
-  "{line}  {offer(source.list.suggest(needed, none, source.limit))}\n"
+// The word has the letters that a slip's digit stands for, or as many as a blank that fits has
+// underscores.
+spec fn would_fit(word: Word, step: Step, draft: [Placed], checked: Checked) -> Bool {
+  count = chars.letter_count(word.text)
+  match step {
+    :fits(at) => check.lengths_in(draft).get(at) == count
+    :slip(slip) =>
+      checked.expansion.digits.get(slip.digit) is some(digit) and digits.stands_for(count, digit)
+  }
 }
 
-spec fn fits(word: Word, digit: Int) -> Bool {
-  digits.stands_for(chars.letter_count(word.text), digit)
-}
+// The words to offer for a slip, or for a blank that's still to fill. Returns none for an extra
+// word, which only has to be taken out.
+fn suggestions(step: Step, draft: [Placed], checked: Checked, source: Suggesting) -> List<Word>? {
+  proved require is_known(step, draft, checked)
 
-// Returns none for an extra word, which only has to be taken out.
-fn suggestions(slip: Slip, draft: [Placed], checked: Checked, source: Suggesting) -> List<Word>? {
-  proved require check.can_be_looked_up(slip, draft, checked)
-
-  claim (result is none) == (slip.kind == :extra)
+  claim (result is none) == (step is :slip(slip) and slip.kind == :extra)
   claim if result is some(found) {
     every word in found {
-      source.list.words().has(word) and fits(word, checked.expansion.digits[slip.digit])
+      source.list.words().has(word) and would_fit(word, step, draft, checked)
     }
   }
 
   claim if result is some(found) {
     found.is_empty()
-      == every word in source.list.words() { not fits(word, checked.expansion.digits[slip.digit]) }
+      == every word in source.list.words() { not would_fit(word, step, draft, checked) }
   }
 
-  word = draft[slip.word].word
-  needed = checked.letters_at(slip.digit)
-  match slip.kind {
-    :wrong_length if not word.is_blank() => source.list.suggest(needed, word, source.limit)
-    :wrong_length | :missing => source.list.suggest(needed, none, source.limit)
-    :extra => none
+  word = draft[step.word()].word
+  needed = match step {
+    :fits(_) => word.length()
+    :slip(slip) if slip.kind == :extra => return none
+    :slip(slip) => checked.letters_at(slip.digit)
   }
+
+  // Only a written word that's being replaced has a spelling to stay close to.
+  is_replaced = step is :slip(slip) and slip.kind == :wrong_length and not word.is_blank()
+  source.list.suggest(needed, if is_replaced { word } else { none }, source.limit)
 }
 
 fn offer(found: [Word]) -> Text {

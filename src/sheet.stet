@@ -15,11 +15,12 @@ import ./chars
 
 const blanks_per_line = 6
 
-// A word or a blank as it's typed, after the spaces and punctuation that lead up to it.
+// A word or a blank as it's typed. A gap is all that's between two of them, such as spaces,
+// punctuation and numerals, and this is the one before it.
 type Slot { gap: Text, word: Text }
 
-// `ending` is what follows the last word.
-type Layout { slots: List<Slot> = [], ending: Text = "" }
+// `ending` is the gap after the last word.
+type Layout { slots: List<Slot> = [], ending: Text }
 
 pub fn mend(text: Str, number: Number, order: Order) -> Text {
   // The sheet has the draft's notes, byte for byte and on the same lines, and no others.
@@ -63,39 +64,50 @@ fn make_good(text: Str, draft: [Placed], checked: Checked) -> Layout {
     == checked.alignment.steps(draft.size).flat_map(step => written_for(step, text, draft, checked))
 
   steps = checked.alignment.steps(draft.size)
-  var layout = Layout {}, done = 0
+  var layout = Layout { ending: gap_before(0, text, draft) }
   for at, step in steps {
     invariant layout.slots.map(slot => slot.word.bytes)
       == steps[..at].flat_map(earlier => written_for(earlier, text, draft, checked))
 
-    placed = draft[step.word()]
-    layout.ending.add(cut_out(text, done, placed.span.start))
-    done = placed.span.end
-    :slip(slip) = step else {
-      layout.add(placed.span.cut_from(text))
-      continue
-    }
-
-    match slip.kind {
-      :wrong_length => layout.add(blank(checked.letters_at(slip.digit)))
-      :missing => {
-        layout.add(blank(checked.letters_at(slip.digit)))
-        layout.ending.push(' ')
-        done = placed.span.start  // This word has a step of its own to come.
-      }
-      :extra => if text.get(done) == ' ' {
-        done += 1
-      } else if layout.ending.ends_with(" ") {
-        _ = layout.ending.pop()
+    gap_after = gap_before(step.word() + 1, text, draft)
+    match step {
+      :fits(word) => layout.add(draft[word].span.cut_from(text), gap_after)
+      :slip(slip) => match slip.kind {
+        :wrong_length => layout.add(blank(checked.letters_at(slip.digit)), gap_after)
+        // The word that it's missing before has a step of its own to come.
+        :missing => layout.add(blank(checked.letters_at(slip.digit)), " ")
+        :extra => layout.close_up(gap_after)
       }
     }
   }
 
-  layout.ending.add(cut_out(text, done, text.size))
   layout
 }
 
-fn Layout.add(edit self, word: Str) { @slots.push(Slot { gap: replace(edit @ending, ""), word }) }
+// The gap before the draft's word at this position. One past the last word, it's the text's ending.
+fn gap_before(word: Int, text: Str, draft: [Placed]) -> Str {
+  proved require 0 <= word <= draft.size
+
+  start = if word == 0 { 0 } else { draft[word - 1].span.end }
+  end = if word == draft.size { text.size } else { draft[word].span.start }
+  cut_out(text, start, end)
+}
+
+fn Layout.add(edit self, word: Str, gap_after: Str) {
+  @slots.push(Slot { gap: replace(edit @ending, gap_after), word })
+}
+
+// Joins the gaps on either side of a word that's taken out. A space directly after it goes with it,
+// or else one directly before it.
+fn Layout.close_up(edit self, gap_after: Str) {
+  if gap_after.strip_prefix(" ") is some(rest) {
+    @ending.add(rest)
+    return
+  }
+
+  if @ending.ends_with(" ") { _ = @ending.pop() }
+  @ending.add(gap_after)
+}
 
 fn blank(letters: Size) -> Text { "_".repeat(letters) }
 
