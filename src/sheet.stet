@@ -125,7 +125,14 @@ fn Layout.text(self) -> Text {
 
 // Returns a gap that adds no blank, and leaves the words on either side to be read as they are.
 // Mending never removes a separator, but it can turn a period into an abbreviation's, as in "I._".
+//
+// A word can only be joined to something through the period that's nearest to it: the gap's first
+// for `left`, and its last for `right`. Each of those needs a space or doesn't, which makes four
+// gaps to try. Those with fewer spaces come first, so that the poet's typing changes least. Where
+// a space after either period would do, it goes after the last. That's only a tie-break, but it
+// shows on the sheet.
 fn kept_apart(left: Str, gap: Str, right: Str) -> Text {
+  apart = words_in(left) + words_in(right)
   for spaced in [
     gap,
     space_after_last_period(gap),
@@ -133,7 +140,7 @@ fn kept_apart(left: Str, gap: Str, right: Str) -> Text {
     space_after_first_period(space_after_last_period(gap)),
   ] {
     cleared = without_blanks(left, spaced, right)
-    if reading("{left}{cleared}{right}") == reading(left) + reading(right) { return cleared }
+    if words_in("{left}{cleared}{right}") == apart { return cleared }
   }
 
   panic("a space after the period nearest to each word keeps them apart")
@@ -167,8 +174,8 @@ fn without_blanks(left: Str, gap: Str, right: Str) -> Text {
   cleared + cut_out(gap, done, gap.size)
 }
 
-// Each word as it's typed, with its length.
-fn reading(text: Str) -> List<(Text, Size)> {
+// Each word or blank as it's typed, with its length.
+fn words_in(text: Str) -> List<(Text, Size)> {
   words.find(text, with_blanks: true).map(span => {
     typed = span.cut_from(text)
     (edges.without_edge_marks(typed), Word.new(typed).length())

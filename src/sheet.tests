@@ -51,6 +51,15 @@ test "a space goes after a period that would now join two words" {
   expect sheet("31", "sea.sparrow") == "sea._"
 }
 
+// Each of the four gaps is needed, and the last row is the tie between the second and the third.
+test kept_apart {
+  "sea", ".", "_"      => "."
+  "sea", ".1.", "'s"   => ".1. "
+  "sea", ".-1.", "sky" => ". -1."
+  "sea", ".-1.", "'s"  => ". -1. "
+  "sea", ".-.", "'s"   => ".-. "
+}
+
 test "stray underscores are dropped only where they would be a blank, or part of one" {
   expect sheet("343", "_sea_ _sparrow_ _sky_") == "_sea_ ____ _sky_"
   expect sheet("33", "sea _sparrow_ sky") == "sea  sky"
