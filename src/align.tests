@@ -100,8 +100,8 @@ test "the same goes for digits that end" (draft: [Short], digits: [Short]) {
 
 test "one missing word is one slip, and is called missing" (first: Short, rest: [Short]) {
   wanted = cycled(first, rest, 24)
-  for gap in 0..12 {
-    lengths = wanted[..gap] + wanted[gap + 1..12]
+  for left_out in 0..12 {
+    lengths = wanted[..left_out] + wanted[left_out + 1..12]
     expected: List<Kind> = if wanted[..11] == lengths { [] } else { [:missing] }
     expect align(lengths, wanted).slips.map(slip => slip.kind) == expected
   }

@@ -225,11 +225,11 @@ pub proof fn pattern_agrees_with_check(poem: [Placed], number: Number, per_line:
 pub proof fn one_missing_word_is_one_slip(
   poem: [Placed],
   draft: [Placed],
-  gap: Size,
+  left_out: Size,
   number: Number,
   order: Order?,
 ) {
-  require gap < poem.size, lengths_in(draft) == lengths_in(poem).without(gap)
+  require left_out < poem.size, lengths_in(draft) == lengths_in(poem).without(left_out)
 
   claim if check(poem, number, order) returns whole and check(draft, number, order) returns short {
     if whole.alignment.slips.is_empty() and not short.alignment.slips.is_empty() {
@@ -240,7 +240,7 @@ pub proof fn one_missing_word_is_one_slip(
   if check(poem, number, order) returns whole and check(draft, number, order) returns short {
     if whole.alignment.slips.is_empty() {
       dropped = Alignment {
-        slips: [Slip { kind: :missing, word: gap, digit: gap }],
+        slips: [Slip { kind: :missing, word: left_out, digit: left_out }],
         digits_spelled: poem.size,
       }
 

@@ -55,7 +55,7 @@ PatternOptions is cli.Cli { count as "-n --count" }
 // Why a command couldn't do its job, in words for the user.
 type Failure { message: Text }
 
-const exit_unfinished: u8 = 1
+const exit_not_passed: u8 = 1  // The poem has slips, or is unfinished.
 const exit_failure: u8 = 2
 
 fn read_number(text: Str) -> Number {
@@ -122,7 +122,7 @@ fn run_check(target: Number, file: Path?, options: CheckOptions) -> u8 {
   draft = drafts.read_draft(poem, with_blanks: options.count is not none)
   checked = check.check(draft, target, options.count)
   print(report.write(draft, checked, suggesting))
-  if checked.passes(draft) { 0 } else { exit_unfinished }
+  if checked.passes(draft) { 0 } else { exit_not_passed }
 }
 
 fn run(command: Command) -> u8 {

@@ -18,13 +18,13 @@ proof fn one_blank(letters: Int) {
   if letters > 1 { one_blank(letters - 1) }
 }
 
-// A gap keeps the blanks on either side of it apart.
-proof fn read_across(left: [u8], gap: u8, right: [u8]) {
-  require gap != '_'
+// Any other byte keeps the blanks on either side of it apart.
+proof fn read_across(left: [u8], between: u8, right: [u8]) {
+  require between != '_'
 
-  claim blanks_in(left + [gap] + right) == blanks_in(left) + blanks_in(right)
+  claim blanks_in(left + [between] + right) == blanks_in(left) + blanks_in(right)
 
-  if right.size > 0 { read_across(left, gap, right[..right.size - 1]) }
+  if right.size > 0 { read_across(left, between, right[..right.size - 1]) }
 }
 
 proof fn blanks_are_read_in_turn(drawn: [[u8]], line: [Digit]) {
