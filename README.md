@@ -1,10 +1,58 @@
 # Poems That Spell Numbers
 
-`poem` helps to write poems in which each word's length is the next digit of a customer's number,
-with a ten-letter word for 0. It prints the digits or a blank pattern, finds the slips in a draft,
-suggests words from your own list, and helps to work a poem up to the length that was ordered.
+`poem` is a terminal command for writing poems that spell a customer's number. Each word's length is
+the next digit, and a ten-letter word stands for 0, so "I knew a song" spells 1.414, which is how the
+square root of 2 starts. The command finds where a draft slips out of step with the digits, and
+suggests words from your own list. It also helps you to work a poem up to the length that was ordered.
 
-Build it with `stet build`, which writes tmp/main. The examples call that program `poem`.
+## Checking a draft
+
+Run these two lines in the project's folder. The first builds the program, and the second lets you
+call it `poem`, as the examples do.
+
+    stet build
+    alias poem="$PWD/tmp/main"
+
+Say that your customer was born on 14 July 1990, and wants the square root of that date. Your first
+try is in demo/draft.txt:
+
+    Rain sang across a footbridge
+    as waited for a midnight train,
+    watching the silver fish
+
+Give `check` the number, the draft and, if you want suggestions, your word list.
+
+    $ poem check sqrt:1990-07-14 demo/draft.txt --words demo/words.txt
+    line 2, word 2: a word of 1 letter is missing before "waited"
+      try: a, I, O
+    line 2, word 6: "train" has 5 letters, but needs 6
+      try: strain, trains, harbor, shadow, window
+    line 3, word 2: "the" is an extra word
+    3 slips. Once mended, the poem spells 4461.02163186864
+    Next word lengths: 6 2 9 6 6
+
+A slip is a word that's missing, extra or of the wrong length. Add "I", change "train" to "strain"
+and take out "the", and this poem is in step. The last line tells you how to go on.
+
+`check` reads standard input if you name no draft. It exits with 0 if the poem is in step and 1 if
+it has slips. Every command exits with 2 for a bad argument or a file that it can't read.
+
+- **A number** is a whole number (`1990`), a date (`1990-07-14`, which stands for 19900714) or a
+  fraction (`22/7`). Put `sqrt:` before any of them for its square root. A number below 1 starts
+  directly after its point, so 1/70, which is .0142…, opens with a ten-letter word. A number whose
+  digits run out goes on in zeros.
+- **Words** are separated by spaces, long dashes, `--`, an ellipsis or any of `. , ; : ! ? /`, though
+  an abbreviation such as "a.m.", "ex-G.I." or "l'O.N.U." is one word. Only letters count, so "don't"
+  has 4, "well-worn" has 8 and "1990s" has 1. Something with no letters, such as "&" or "1990", isn't a
+  word. Every word in the file is part of the poem, unless it's in a note.
+- **The word list** is any UTF-8 text. It's split into words in the same way, but has no notes.
+  The words that are closest in spelling to the one they'd replace come first, and otherwise they keep
+  your order. `--suggestions N` shows up to N for each slip, in place of 5.
+
+## Starting from the digits
+
+`digits` prints a number's digits. `pattern` prints a blank for each word, which is a run of
+underscores to type the word over, with its digit below it.
 
     $ poem digits sqrt:1990-07-14 -n 15
     4461.02163186864
@@ -16,37 +64,12 @@ Build it with `stet build`, which writes tmp/main. The examples call that progra
     __ _ ______ ___ _
     2  1 6      3   1
 
-    $ poem check sqrt:1990-07-14 demo/draft.txt --words demo/words.txt
-    line 2, word 2: a word of 1 letter is missing before "waited"
-      try: a, I, O
-    line 2, word 6: "train" has 5 letters, but needs 6
-      try: strain, trains, harbor, shadow, window
-    line 3, word 2: "the" is an extra word
-    3 slips. Once mended, the poem spells 4461.02163186864
-    Next word lengths: 6 2 9 6 6
-
-`check` reads standard input if you name no draft. It exits with 0 if the poem is in step and 1 if
-it has slips. Every command exits with 2 for a bad argument or a file that it can't read.
-
-- **A number** is a whole number (`1990`), a date (`1990-07-14`, which stands for 19900714) or a
-  fraction (`22/7`). Put `sqrt:` before any of them for its square root. A number below 1 starts
-  after its point, and one whose digits run out goes on in zeros.
-- **Words** are separated by spaces, long dashes, `--`, an ellipsis or any of `. , ; : ! ? /`, though
-  an abbreviation such as "a.m.", "ex-G.I." or "l'O.N.U." is one word. Only letters count, so "don't"
-  has 4 and "well-worn" has 8. Something with no letters, such as "&" or "1990", isn't a word. Every
-  word in the file is part of the poem, unless it's in a note.
-- **A period with no space after it can be misread.** `said.'A` is taken for one word, and
-  `dell'O.N.U.` for two.
-- **The word list** is any UTF-8 text, and is split into words in the same way, but has no notes.
-  The words that are closest in spelling to the one they'd replace come first, and otherwise they keep
-  your order. `--suggestions N` shows up to N for each slip, in place of 5.
-
 ## Working up to an order
 
 Say that a customer orders 18 words. Write what you have, with underscores for any word that you
 haven't found yet, and give `-n 18` to `mend`. It prints a sheet: your draft with each slip made good,
-and a blank for every word that's still to write. It changes no file, so save the sheet under a new
-name, as with `> sheet.txt`.
+and a blank for every word that's still to write. It changes no file, so to keep the sheet, add
+`> sheet.txt` to the command.
 
     $ poem mend sqrt:1990-07-14 demo/draft.txt -n 18
     Rain sang across a footbridge
@@ -66,17 +89,10 @@ demo/sheet.txt, all but one are filled.
 With `-n` (or `--count`), `check` exits with 0 only for a finished poem, which has no slips, no blanks
 and no words to add. A blank counts as a word of as many letters as it has underscores, so you can
 also check a half-filled `pattern`. Without `-n`, underscores are skipped. `mend` needs `-n`, reads
-its draft as `check` does, and exits with 0 whatever the slips. NOTES.md has the finer rules.
+its draft as `check` does, and exits with 0 whatever the slips.
 
 If taking out a blank or one of your words would do equally well, the blank goes. So on a sheet for
 the whole order, you can also type each line below its row of blanks, and `mend` takes those blanks out.
-The fewest slips still come first, and then the most digits.
-
-With `-n`, an underscore for emphasis can be read as a blank, as the last one in `_song._` is.
-Asterisks are safe, so write `*song.*` instead.
-
-`mend` keeps the single quotes around one word. It can take one of those around several words, since
-a lone quote looks like an apostrophe. Double quotes are safe.
 
 ## A title and notes
 
@@ -107,10 +123,38 @@ Its slip is on the file's fourth line, and the words to add go after the whole d
     # Market Street, 7 January
     ______ __ _________
 
-End each note with an ordinary line break, LF or CR LF. A lone CR or a soft line break (U+000B, U+000C,
-U+0085, U+2028 or U+2029) doesn't end one, so it could hide verse. If a note has anything but white
-space after one of those, `check` and `mend` refuse the draft. They print only an error that names the
-first such note's line, and exit with 2.
+## What to watch out for
+
+These can lose your work, or leave it unchecked:
+
+- Sending `mend`'s output to the draft's own file loses the draft, because the shell empties the file
+  before it's read. Always save the sheet under a new name.
+- Naming standard input as the word list, as in `--words /dev/stdin`, uses up a piped draft. `check`
+  then says that the draft has no words.
+- If a line that's typed below its blanks has a slip, `mend` can keep the blanks and take out good
+  words. Typing over the blanks is safer.
+- `mend` keeps the single quotes around one word. It can take one of those around several words, since
+  a lone quote looks like an apostrophe. Double quotes are safe.
+
+These can be read in a way that you didn't mean:
+
+- A period with no space after it can be misread. `said.'A` is taken for one word, and `dell'O.N.U.`
+  for two.
+- With `-n`, a row of underscores between stanzas is a blank, and so is `_1990_`, so `mend` may take
+  either out. An underscore for emphasis can be a blank too, as the last one in `_song._` is. Asterisks
+  are safe, so write `*song.*` instead.
+- With `-n`, a leftover blank that touches a word, as in `a____`, isn't seen, so the poem can pass
+  with it still there.
+- A byte order mark in the middle of a file stops a `#` line from being a note, so its words count as
+  verse. The mark is invisible, and can get there when you join two files.
+- End each note with an ordinary line break, LF or CR LF. A lone CR or a soft line break (U+000B,
+  U+000C, U+0085, U+2028 or U+2029) doesn't end one, so it could hide verse. If a note has anything but
+  white space after one of those, `check` and `mend` refuse the draft. They print only an error that
+  names the first such note's line, and exit with 2.
+- A word can be suggested twice if its copies in your list differ by a rare apostrophe (as in
+  "don´t"), a rare hyphen, a direction mark or a Turkish capital.
+
+NOTES.md has the finer rules for words, slips and sheets.
 
 ## Speed
 
@@ -124,13 +168,14 @@ slips, and 12 with 10,000.
 
 ## What's proved
 
-These rules hold for every input, whenever the program gives an answer. They share two gaps, which
-are only tested:
+The rules below are proved for every input, whenever the program gives an answer. They all rest on two
+jobs that are only tested:
 
-- Reading words: where a word or a blank starts and ends, which characters are letters, and which
-  spellings are the same word. A word that's misread can make a wrong poem pass, or a right one fail.
-- Writing the report. The proofs cover the slips and suggestions that `check` finds, and its exit
-  code, but not what it prints about them.
+- The first is reading words. That decides where a word or a blank starts and ends, which characters
+  are letters, and which spellings are the same word. A word that's misread can make a wrong poem pass,
+  or a right one fail.
+- The second is writing the report. The proofs cover the slips and suggestions that `check` finds, and
+  its exit code, but not what it prints about them.
 
 The rules are:
 
@@ -143,9 +188,10 @@ The rules are:
 - **Slips.** If you mend the slips that are found, with any words of the right lengths, the poem has
   no slips. It can't be put in step with fewer changes. With `-n N`, only poems of up to N words count,
   and the mended poem is never longer.
-- **Your words before blanks.** If the draft has blanks, no other reading with as few slips and as many
-  digits calls fewer of your written words wrong or extra. Subject to that, a draft that's in step for
-  its whole order and goes on has its extra words at the end.
+- **Your words before blanks.** A reading is one way to line your words up with the digits. If the
+  draft has blanks, no other reading with as few slips and as many digits calls fewer of your written
+  words wrong or extra. Subject to that, a draft that's in step for its whole order and goes on has its
+  extra words at the end.
 - **One missing word.** Taking one word out of a poem that has no slips gives one slip, a missing
   word, unless what's left is still in step.
 - **The sheet.** `mend` keeps each word or blank that wasn't blamed, in order, and has a blank of the
@@ -155,9 +201,9 @@ The rules are:
   unless one is refused. The sheet has each of the draft's notes, byte for byte and on the same line,
   and no other note. A draft is only checked or mended after a search for hidden verse has found none.
   That search itself is only tested.
-- **Suggestions.** Each word that's picked for a slip is from the list, and has the number of letters
-  that its digit needs. A missing or wrong word gets none only if no listed word has that many.
-  The list keeps each of your words once, however often you listed it.
+- **Suggestions.** Each word that's picked for a slip or a blank is from the list, and has the number
+  of letters that's needed there. A missing word, a wrong word or a blank to fill gets none only if no
+  listed word has that many. Of the copies that are read as the same word, the list keeps just one.
 - **The pattern.** The blanks that `pattern` prints have the digits' lengths, for any count and line
   width. A poem with a word for each blank passes just when every word is as long as its blank.
 
@@ -171,19 +217,23 @@ together, and that a sheet has no fewer lines than its draft.
 
 ## What's only tested
 
-- Reading words, as above. That includes that a note's own `#` is no word or blank.
-- Which notes could hide verse, and the line that the error names.
-- That the report names each slip that was found, with the right line, word number, lengths and
-  suggestions. A test writes random drafts, mends them from the printed report alone, and expects
+- Tests cover the reading of words, as above. That includes that a note's own `#` is no word or blank.
+- They check which notes could hide verse, and the line that the error names.
+- They check that the report names each slip that was found, with the right line, word number, lengths
+  and suggestions. A test writes random drafts, mends them from the printed report alone, and expects
   them to pass. A script does the same for 10,000 words and 300 slips.
-- The rest of the report: its verdict, the digits that it says the poem spells, the next word
-  lengths, the lines for blanks with their suggestions, and the counts of what's left to write.
-- That a sheet passes once its blanks are typed over, keeps your other words and punctuation, and is
-  unchanged by mending it again. Tests try random drafts, and every draft of five characters from
-  each of three sets of six that the rules look at. A script tries 12,000 words, with and without notes.
-- That the suggestions come from the file that you named, are in order, and don't repeat.
-- Which numbers and dates are accepted, and the "…" after digits that stop short of the point.
-- The pattern's line breaks, and the digits below its blanks.
-- Reading the options and the files, error messages, and `main`, which hands the command to the
-  proved code and exits with its code.
-- The examples above, which a test reads from this page and runs on the files in demo/.
+- They cover the rest of the report: its verdict, the digits that it says the poem spells, the next
+  word lengths, the lines for blanks, and the counts of what's left to write.
+- They check that a sheet passes once its blanks are typed over, keeps your other words and
+  punctuation, and is unchanged by mending it again. They try random drafts, and every draft of five
+  characters from each of three sets of six that the rules look at. A script tries 12,000 words, with
+  and without notes.
+- They check that the suggestions come from the file that you named and are in order, and that the
+  common ways of typing one word don't make it repeat.
+- They check which numbers and dates are accepted, and the "…" after digits that stop short of the point.
+- They check the pattern's line breaks, and the digits below its blanks.
+- They cover reading the options and the files, the error messages, and `main`, which hands the command
+  to the proved code and exits with its code.
+- A test reads the `poem` examples from this page, and runs them on the files in demo/.
+
+To check all this again, run `stet prove --thorough` and then `stet test --thorough --scripts`.

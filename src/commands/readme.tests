@@ -41,15 +41,19 @@ test "the README's examples print what it shows" with scenarios {
   })
 }
 
-test "the README shows the titled draft as it is in demo/" {
-  (_, bytes) = demo.first_where(((name, _)) => name == "titled.txt") else panic("it's in demo/")
-  shown = bytes.utf8_lossy().lines().map(line => "    {line}\n").join("")
-  expect readme.contains("demo/titled.txt:\n\n{shown}\n")
+fn demo_file(wanted: Str) -> Text {
+  (_, bytes) = demo.first_where(((name, _)) => name == wanted) else panic("it's in demo/")
+  bytes.utf8_lossy()
+}
+
+test "the README shows each draft as it is in demo/" {
+  name = each("draft.txt", "titled.txt")
+  shown = demo_file(name).lines().map(line => "    {line}\n").join("")
+  expect readme.contains("demo/{name}:\n\n{shown}\n")
 }
 
 test "the demo draft is in step once it's mended as the README shows" with scenarios {
-  (_, bytes) = demo.first_where(((name, _)) => name == "draft.txt") else panic("it's in demo/")
-  poem = bytes.utf8_lossy()
+  poem = demo_file("draft.txt")
     .replace("as waited", "as I waited")
     .replace("train", "strain")
     .replace("the ", "")
