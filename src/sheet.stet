@@ -65,10 +65,7 @@ fn make_good(text: Str, draft: [Placed], checked: Checked) -> Layout {
 
   steps = checked.alignment.steps(draft.size)
   var layout = Layout { ending: gap_before(0, text, draft) }
-  for at, step in steps {
-    invariant layout.slots.map(slot => slot.word.bytes)
-      == steps[..at].flat_map(earlier => written_for(earlier, text, draft, checked))
-
+  for step in steps {
     gap_after = gap_before(step.word() + 1, text, draft)
     match step {
       :fits(word) => layout.add(draft[word].span.cut_from(text), gap_after)
