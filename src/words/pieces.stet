@@ -25,7 +25,7 @@ fn typed_over(part: Str) -> Text {
   if has_letter(part) { part } else { part.replace("_", "x") }
 }
 
-// Cuts at every separator and every period. A part may be empty.
+// Cuts at every separator and every period.
 fn parts_of(text: Str) -> List<Span> {
   var parts = List<Span>(), start: Size = 0
   for (at, c) in unicode.char_indices(text) {
@@ -33,12 +33,12 @@ fn parts_of(text: Str) -> List<Span> {
 
     is_doubled = c is '-' | '.' and text.get(at + 1) == text[at]
     if is_doubled or c == '.' or separates_words(c) {
-      parts.push(Span { start, end: at })
+      if start < at { parts.push(Span { start, end: at }) }
       start = at + if is_doubled { 2 } else { c.utf8_size() }
     }
   }
 
-  parts.push(Span { start, end: text.size })
+  if start < text.size { parts.push(Span { start, end: text.size }) }
   parts
 }
 
