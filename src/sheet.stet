@@ -38,7 +38,7 @@ fn mend_poem(text: Str, number: Number, order: Order) -> Text {
   if checked.words_to_add() == 0 { return mended }
 
   to_add = digits.expand(number, order).digits[checked.alignment.digits_spelled..]
-  with_last_line_ended(mended) + blank_lines(to_add)
+  with_last_line_ended(mended) + rows_of_blanks(to_add)
 }
 
 // What the sheet has for a step: a word that fits, just as it was typed, or else a blank of the
@@ -184,6 +184,6 @@ fn with_last_line_ended(text: Str) -> Text {
   if has_no_lines or text.ends_with("\n") { text } else { "{text}\n" }
 }
 
-fn blank_lines(to_add: [Digit]) -> Text {
+fn rows_of_blanks(to_add: [Digit]) -> Text {
   to_add.chunks(blanks_per_line).list().map(line => "{pattern.blanks(line)}\n").join("")
 }
