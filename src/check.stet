@@ -2,12 +2,12 @@
 part proofs/check
 
 import ./align { Alignment, Slip, explains, is_as_good }
+import ./chars
 import ./digits { Expansion, lengths_for, letters_for, stands_for }
+import ./drafts { Placed }
 import ./number { Number }
 import ./pattern
 import ./sparing
-import ./drafts { Placed }
-import ./chars
 
 // How many digits past the draft's end are worked out, to tell the poet what comes next.
 pub const lookahead = 5

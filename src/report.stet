@@ -1,11 +1,11 @@
 // Puts the result of a check into words for the poet.
 import ./align { Step }
+import ./chars
 import ./check { Checked, lookahead }
 import ./digits { Expansion }
-import ./word_list { WordList }
 import ./drafts { Placed }
 import ./word { Word }
-import ./chars
+import ./word_list { WordList }
 
 // Where suggestions come from, and the most to show for one slip.
 pub data Suggesting { list: WordList, limit: Int } where limit >= 1

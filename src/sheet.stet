@@ -1,17 +1,17 @@
 // The sheet that a poet works on next: the draft with its slips made good, and a blank for each
 // word that's still to write.
 import ./align { Step }
+import ./chars
 import ./check { Checked, Order }
 import ./digits { Digit }
+import ./drafts { Placed }
 import ./notes
 import ./number { Number }
 import ./pattern
-import ./drafts { Placed }
 import ./span { cut_out }
 import ./word { Word }
 import ./words
 import ./words/edges
-import ./chars
 
 const blanks_per_line = 6
 

@@ -1,6 +1,6 @@
 // The poet's word list, and the replacements that are offered from it.
-import ./word { Word }
 import ./chars
+import ./word { Word }
 
 pub type WordList { entries: List<Entry> }
 
