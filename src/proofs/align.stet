@@ -61,17 +61,6 @@ spec fn is_path(lengths: [Size], wanted: [Size], slips: [Slip], before: Int, off
   }
 }
 
-proof fn run_is_in_step(lengths: [Size], wanted: [Size], word: Int, offset: Int) {
-  require 0 <= word <= lengths.size, 0 <= word + offset <= wanted.size
-
-  claim in_step(lengths, wanted, word, run_end(lengths, wanted, word, offset), offset)
-  decreases lengths.size - word
-
-  if run_end(lengths, wanted, word, offset) > word {
-    run_is_in_step(lengths, wanted, word + 1, offset)
-  }
-}
-
 // Each slip gets at least one word further at offset 0, so there are never more slips than words.
 proof fn slips_make_progress(lengths: [Size], wanted: [Size], slips: Int) {
   require slips >= 0
@@ -151,7 +140,6 @@ proof fn path_explains(lengths: [Size], wanted: [Size], slips: [Slip], offset: I
 
   if slips.last() is some(last) {
     path_explains(lengths, wanted, slips[..slips.size - 1], last.digit - last.word)
-    run_is_in_step(lengths, wanted, last.word + last.kind.words, offset)
   }
 }
 
